@@ -1,0 +1,141 @@
+// What a dose, a water change and a top-up do to the water.
+//
+// A level is always the concentration at full volume. Where one has to be rounded, it's rounded up,
+// so that rounding can't make the tank look as if it had room for more.
+
+// A number as the user writes it.
+pub type Number = Decimal(6)
+
+pub type Liters = Number where it > 0
+
+// How much fertilizer is dosed: mL of a liquid, or g of a powder.
+pub type Amount = Number where it > 0
+
+// The mg of one nutrient in a mL or a g of fertilizer, which can't outweigh the fertilizer itself.
+pub type Strength = Number where 0 <= it <= 1000
+
+// A concentration in mg/L. At the limit, the nutrient would weigh as much as the water.
+pub type MgPerLiter = Decimal(9)
+pub type Level = MgPerLiter where 0 <= it <= 1_000_000
+
+// The fraction of the water that a change swaps, such as 30 of 120 L, or 25 of 100%.
+pub data Share { part: Number, whole: Number } where 0 < part <= whole
+
+// Each list has one item for each nutrient, in the same order as the levels.
+pub type Action =
+  | dose(amount: Amount, strengths: List<Strength>)
+  | change(share: Share, new_water: List<Level>)
+  | top_up
+
+// Returns none if the level would be impossibly high.
+fn dosed(level: Level, amount: Amount, strength: Strength, volume: Liters) -> Level? {
+  claim if result is some(after) { is_dosed(level, after, amount, strength, volume) }
+  claim (result is none)
+    == (mass(level.units, volume) + dose_mass(amount, strength)
+      > mass(1_000_000_000_000_000, volume))
+
+  added = i128(amount.units) * strength.units * 1000
+  rise = (added + volume.units - 1) / volume.units
+  Level.of(MgPerLiter.units(try Int.of(rise + level.units)))
+}
+
+fn mixed(level: Level, share: Share, new_water: Level) -> Level {
+  claim is_mixed(level, result, share, new_water)
+  claim min(level, new_water) <= result <= max(level, new_water)
+
+  difference = new_water.units - level.units
+  shift = difference.mul_div(share.part.units, share.whole.units, :ceiling)
+    else panic("a share of the difference is no larger than the difference")
+  Level(MgPerLiter.units(level.units + shift))
+}
+
+// Returns the levels after the action, or none if a dose would make one impossibly high.
+pub fn apply(action: Action, levels: [Level], volume: Liters) -> List<Level>? {
+  require action.fits(levels.size)
+
+  claim if result is some(after) { follows(action, levels, after, volume) }
+  claim (result is none) == overflows(action, levels, volume)
+
+  // A dose never lowers a level, and no dose is so small that rounding loses it.
+  claim if action is :dose(_, strengths) and result is some(after) {
+    every i in 0..levels.size {
+      if strengths[i] > 0 { after[i] > levels[i] } else { after[i] == levels[i] }
+    }
+  }
+
+  // A water change can't take a level past that of the new water, or away from it.
+  claim if action is :change(_, new_water) and result is some(after) {
+    every i in 0..levels.size {
+      min(levels[i], new_water[i]) <= after[i] <= max(levels[i], new_water[i])
+    }
+  }
+
+  match action {
+    :dose(amount, strengths) => {
+      var after = List<Level>()
+      for i, level in levels { after.push(try dosed(level, amount, strengths[i], volume)) }
+      after
+    }
+    :change(share, new_water) =>
+      List.filled_by(levels.size, i => mixed(levels[i], share, new_water[i]))
+    // Evaporation left the nutrients behind, so pure water only restores the full volume.
+    :top_up => copy levels
+  }
+}
+
+// Says whether the action is for a tank with this many nutrients.
+pub fn Action.fits(self, nutrient_count: Int) -> Bool {
+  match self {
+    :dose(_, strengths) => strengths.size == nutrient_count
+    :change(_, new_water) => new_water.size == nutrient_count
+    :top_up => true
+  }
+}
+
+// The rules, as balances of mass in exact arithmetic. A mass is counted in 10^-15 mg.
+spec fn mass(level_units: Int, water: Number) -> Int { level_units * water.units }
+
+spec fn dose_mass(amount: Amount, strength: Strength) -> Int {
+  amount.units * strength.units * 1000
+}
+
+// `level` is the lowest one at which this much water holds all of the mass.
+spec fn holds(level: Level, water: Number, exact_mass: Int) -> Bool {
+  mass(level.units - 1, water) < exact_mass <= mass(level.units, water)
+}
+
+spec fn is_dosed(
+  before: Level,
+  after: Level,
+  amount: Amount,
+  strength: Strength,
+  volume: Liters,
+) -> Bool {
+  holds(after, volume, mass(before.units, volume) + dose_mass(amount, strength))
+}
+
+spec fn is_mixed(before: Level, after: Level, share: Share, new_water: Level) -> Bool {
+  removed = mass(before.units, share.part)
+  added = mass(new_water.units, share.part)
+  holds(after, share.whole, mass(before.units, share.whole) - removed + added)
+}
+
+// `after` is what the action makes of `before`.
+pub spec fn follows(action: Action, before: [Level], after: [Level], volume: Liters) -> Bool {
+  action.fits(before.size) and after.size == before.size and match action {
+    :dose(amount, strengths) => every i in 0..before.size {
+      is_dosed(before[i], after[i], amount, strengths[i], volume)
+    }
+    :change(share, new_water) => every i in 0..before.size {
+      is_mixed(before[i], after[i], share, new_water[i])
+    }
+    :top_up => after == before
+  }
+}
+
+spec fn overflows(action: Action, levels: [Level], volume: Liters) -> Bool {
+  action.fits(levels.size) and action is :dose(amount, strengths) and any i in 0..levels.size {
+    mass(levels[i].units, volume) + dose_mass(amount, strengths[i])
+      > mass(1_000_000_000_000_000, volume)
+  }
+}
