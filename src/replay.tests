@@ -1,0 +1,40 @@
+import ./tank { Share }
+
+// In 100 L, this adds 10 mg/L.
+const dose: Action = :dose(10, [100])
+const half_change: Action = :change(Share { part: 1, whole: 2 }, [0])
+
+// Each entry is a minute and an action. The tank holds 100 L, and starts at 20 mg/L.
+fn history_of(entries: [(Int, Action)]) -> History {
+  var events = List<Event>()
+  for i, (minute, action) in entries {
+    time = Moment.epoch() + 1m * minute
+    events.push(Event { time, line_number: i + 1, description: "", action })
+  }
+
+  replay(events, [20], 100)
+}
+
+test "an empty log has an empty history" { expect history_of([]).levels.is_empty() }
+
+test "a change goes before a dose with the same timestamp, whichever is written first" {
+  expect history_of([(0, dose), (0, half_change)]).levels == [[10], [20]]
+  expect history_of([(0, half_change), (0, dose)]).levels == [[10], [20]]
+}
+
+test "a dose a minute before a change is diluted by it, whichever is written first" {
+  expect history_of([(0, dose), (1, half_change)]).levels == [[30], [15]]
+  expect history_of([(1, half_change), (0, dose)]).levels == [[30], [15]]
+}
+
+test "other ties stay as they're written" {
+  history = history_of([(0, dose), (0, :top_up), (0, half_change), (0, dose), (0, half_change)])
+  expect history.events.map(event => event.line_number) == [3, 5, 1, 2, 4]
+}
+
+test "the dose that makes a level impossible is named" {
+  huge: Action = :dose(60_000, [1000])
+  expect history_of([(2, huge), (1, huge)]) fails LevelTooHigh {
+    dose: Event { line_number: 1, .. },
+  }
+}
