@@ -1,0 +1,32 @@
+fn numbered(input: [u8]) -> List<Text> {
+  parse_all(lines(input), (number, text) => {
+    if text == "bad" { fail Mistake { message: "it's bad" } }
+    "{number} {text}"
+  })
+}
+
+fn rejected_lines(input: [u8]) -> List<Int?> {
+  _ = numbered(input) catch e { return e.problems.map(problem => problem.line_number) }
+  []
+}
+
+test "blank lines and comments are left out, but counted" {
+  expect numbered("").is_empty()
+  expect numbered("a\n\n  #note\n \t\nb # note\nc #") == ["1 a", "5 b", "6 c"]
+}
+
+test "a # that's part of a word isn't a comment" {
+  expect numbered("Mix #2\nC# mix") == ["1 Mix #2", "2 C# mix"]
+}
+
+test "spacing, CR LF and a byte-order mark make no difference" {
+  expect numbered(concat([byte_order_mark, " a \t b\r\n#\r\nc\r\n"])) == ["1 a b", "3 c"]
+}
+
+test "every bad line is reported" {
+  expect rejected_lines(concat(["bad\nfine\n", [0xff], "\nbad"])) == [1, 3, 4]
+}
+
+test "lines that end with a lone CR can't hide in a comment" {
+  expect rejected_lines("# January\rdose\rdose\r") == [1]
+}
