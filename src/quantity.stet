@@ -1,0 +1,69 @@
+// Reads a number and its unit, such as "2.5 mL" or "50%".
+import ./source { Mistake }
+import ./tank { Number }
+
+pub table Unit      | symbol: Str {
+  liters            | "L"
+  milliliters       | "mL"
+  grams             | "g"
+  percent           | "%"
+  mg_per_liter      | "mg/L"
+  ppm               | "ppm"
+  mg_per_milliliter | "mg/mL"
+  mg_per_gram       | "mg/g"
+}
+
+pub data Quantity { number: Number, unit: Unit }
+
+pub Quantity is Shown {
+  fn text(self) -> Text {
+    space = if @unit is :percent { "" } else { " " }
+    "{@number.text().without_trailing_zeros()}{space}{@unit.symbol}"
+  }
+}
+
+// A comma is among these so that "1,5" is refused as a number, and not as a unit.
+const number_characters = ascii_set("0123456789.,+-")
+
+// Reads a quantity from the start of `text`, in one of `units`, and returns what follows it too.
+pub fn read_prefix(text: Str, units: [Unit]) -> (Quantity, Str) {
+  claim if succeeds { units.has(result.0.unit) }
+
+  number_end = text.skip(0, number_characters)
+  digits = text[..number_end]
+  (symbol, rest) = text[number_end..].trim_start().cut(' ')
+  if digits.is_empty() {
+    fail Mistake { message: "expected an amount in {choices(units)}, but found {shown(text)}" }
+  }
+
+  number = Number.read(digits) else fail Mistake {
+    message: "can't read the number \"{digits}\": write it like 2.5, "
+      + "with at most 12 digits before the point and 6 after",
+  }
+
+  unit = units.first_where(known => known.symbol.equals_no_case_ascii(symbol)) else fail Mistake {
+    message: "expected {choices(units)} after {digits}, but found {shown(symbol)}",
+  }
+
+  (Quantity { number, unit }, rest else "")
+}
+
+// Reads a quantity that's the whole of `text`.
+pub fn read(text: Str, units: [Unit]) -> Quantity {
+  (quantity, rest) = read_prefix(text, units)
+  if not rest.is_empty() {
+    fail Mistake { message: "unexpected \"{rest}\" after {quantity}" }
+  }
+
+  quantity
+}
+
+pub fn Quantity.impossible(self, reason: Str) -> Mistake {
+  Mistake { message: "impossible amount {self}: {reason}" }
+}
+
+fn choices(units: [Unit]) -> Text { units.map(unit => unit.symbol).join(" or ") }
+
+fn shown(found: Str) -> Text {
+  if found.is_empty() { "nothing" } else { "\"{found}\"" }
+}
