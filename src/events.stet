@@ -1,0 +1,108 @@
+// Reads the log, and checks each of its events against the tank file.
+import time
+import ./quantity { Quantity }
+import ./replay { Event }
+import ./setup { Setup }
+import ./source { Mistake }
+import ./tank { Action, Amount, Liters, Share }
+
+// Returns the events in the order in which they're written.
+pub fn read(input: [u8], aquarium: Setup) -> List<Event> {
+  source.parse_all(source.lines(input), (number, text) => parse_event(number, text, aquarium))
+}
+
+fn parse_event(line_number: Int, text: Str, aquarium: Setup) -> Event {
+  (date, after_date) = first_word(text)
+  (clock, description) = first_word(after_date)
+  when = parse_timestamp(date, clock)
+  action = match first_word(description) {
+    ("dose", details) => parse_dose(details, aquarium)
+    ("change", details) => parse_change(details, aquarium)
+    ("top-up", details) => parse_top_up(details, aquarium.volume)
+    else => fail Mistake { message: "expected dose, change or top-up after the time" }
+  }
+
+  Event { time: when, line_number, description, action }
+}
+
+fn first_word(text: Str) -> (Str, Str) {
+  (word, rest) = text.cut(' ')
+  (word, rest else "")
+}
+
+// The time is required, since guessing one could put a dose on the wrong side of a water change.
+fn parse_timestamp(date: Str, clock: Str) -> Moment {
+  day = time.Date.parse(date)
+    else fail Mistake { message: "expected a real date as YYYY-MM-DD, but found \"{date}\"" }
+  if clock.size == "HH:MM".size and time.TimeOfDay.parse(clock) is some(time_of_day) {
+    return day.at(time_of_day)
+  }
+
+  fail Mistake { message: "expected a time from 00:00 to 23:59 after the date" }
+}
+
+fn parse_dose(details: Str, aquarium: Setup) -> Action {
+  (given, name) = quantity.read_prefix(details, [:milliliters, :grams])
+  fertilizer = aquarium.fertilizers.get(name)
+    else fail unknown("fertilizer", name, aquarium.fertilizers.keys())
+  if given.unit != fertilizer.dose_unit {
+    fail Mistake {
+      message: "\"{name}\" is dosed in {fertilizer.dose_unit.symbol}, not in {given.unit.symbol}",
+    }
+  }
+
+  :dose(dose_amount(given, aquarium.volume), fertilizer.strengths)
+}
+
+fn parse_change(details: Str, aquarium: Setup) -> Action {
+  (given, name) = quantity.read_prefix(details, [:percent, :liters])
+  new_water = aquarium.waters.get(name) else fail unknown("water", name, aquarium.waters.keys())
+  :change(share_of_tank(given, aquarium.volume), new_water)
+}
+
+// The amount changes no level, so it may be left out. A wrong one still suggests a wrong line.
+fn parse_top_up(details: Str, volume: Liters) -> Action {
+  if not details.is_empty() { _ = share_of_tank(quantity.read(details, [:liters]), volume) }
+  :top_up
+}
+
+// A liter of water is 1000 mL, and weighs 1000 g.
+fn dose_amount(given: Quantity, volume: Liters) -> Amount {
+  claim succeeds == (0 < given.number.units <= volume.units * 1000)
+  claim if succeeds { result == given.number }
+
+  amount = Amount.of(given.number) else fail given.impossible("it has to be more than 0")
+  if i128(amount.units) > i128(volume.units) * 1000 { fail more_than_tank(given, volume) }
+  amount
+}
+
+fn share_of_tank(given: Quantity, volume: Liters) -> Share {
+  require given.unit is :percent | :liters
+
+  claim if given.unit is :percent {
+    if 0 < given.number <= 100 { succeeds and result.whole == 100 } else { fails }
+  }
+
+  claim if given.unit is :liters {
+    if 0 < given.number <= volume { succeeds and result.whole == volume } else { fails }
+  }
+
+  claim if succeeds { result.part == given.number }
+
+  whole: tank.Number = if given.unit is :percent { 100 } else { volume }
+  if given.number <= 0 { fail given.impossible("it has to be more than 0") }
+  if given.number > whole { fail more_than_tank(given, volume) }
+  Share { part: given.number, whole }
+}
+
+fn more_than_tank(given: Quantity, volume: Liters) -> Mistake {
+  given.impossible(
+    "it's more than the tank's {Quantity { number: volume, unit: :liters }} of water"
+  )
+}
+
+fn unknown(kind: Str, name: Str, known: [Text]) -> Mistake {
+  problem = if name.is_empty() { "expected the {kind}'s name" } else { "unknown {kind} \"{name}\"" }
+  choices = if known.is_empty() { "none" } else { known.join(", ") }
+  Mistake { message: "{problem} (the tank file has {choices})" }
+}

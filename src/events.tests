@@ -1,0 +1,98 @@
+fn events_in(log: Str) -> List<Event> {
+  read(log, setup.read("""
+    volume: 100 L
+    start: NO3 10 mg/L, K 0 mg/L
+    fertilizer KNO3: NO3 613 mg/g, K 387 mg/g
+    fertilizer Potash Plus: K 50 mg/mL
+    water tap: NO3 5 mg/L
+    """))
+}
+
+// Returns each problem's line and message, or nothing if the log is accepted.
+fn problems_in(log: Str) -> Text {
+  _ = events_in(log) catch e {
+    return e.problems.map(problem => "{problem.line_number else 0}: {problem.message}").join("\n")
+  }
+
+  ""
+}
+
+fn problem_with(description: Str) -> Text { problems_in("2027-01-04 09:00 {description}") }
+
+test "each kind of event is read" {
+  events = events_in("""
+    2027-01-04 09:00 dose 1.5 g KNO3
+    2027-01-04 09:00 dose 5mL  Potash Plus  # the new bottle
+
+    2027-01-04 09:00 change 25% tap
+    2027-01-04 09:00 change 30 L tap
+    2027-01-04 09:00 top-up 2 L
+    1970-01-02 01:30 top-up
+    """)
+  expect events.map(event => event.action) == [
+    :dose(1.5, [613, 387]),
+    :dose(5, [0, 50]),
+    :change(Share { part: 25, whole: 100 }, [5, 0]),
+    :change(Share { part: 30, whole: 100 }, [5, 0]),
+    :top_up,
+    :top_up,
+  ]
+  expect events.map(event => event.line_number) == [1, 2, 4, 5, 6, 7]
+  expect events[1].description == "dose 5mL Potash Plus"
+  expect events[5].time == Moment.epoch() + 25h + 30m
+}
+
+test "an unknown or missing name is reported" {
+  expect problem_with("dose 5 mL Potash")
+    == `1: unknown fertilizer "Potash" (the tank file has KNO3, Potash Plus)`
+  expect problem_with("change 5% rain") == `1: unknown water "rain" (the tank file has tap)`
+  expect problem_with("change 5%") == "1: expected the water's name (the tank file has tap)"
+}
+
+test "a powder isn't dosed in mL, nor a liquid in g" {
+  expect problem_with("dose 5 mL KNO3") == `1: "KNO3" is dosed in g, not in mL`
+  expect problem_with("dose 5 g Potash Plus") == `1: "Potash Plus" is dosed in mL, not in g`
+}
+
+table Measured | verb: Str | unit: Str | name: Str     | limit: Int {
+  powder       | "dose"    | " g"      | "KNO3"        | 100_000
+  liquid       | "dose"    | " mL"     | "Potash Plus" | 100_000
+  percent      | "change"  | "%"       | "tap"         | 100
+  liters       | "change"  | " L"      | "tap"         | 100
+  top_up       | "top-up"  | " L"      | ""            | 100
+}
+
+test "an amount is above 0, and at most the whole tank" {
+  kind = each(Measured.all)
+  for number in ["0.000001", "{kind.limit}"] {
+    expect problem_with("{kind.verb} {number}{kind.unit} {kind.name}") == ""
+  }
+
+  for number in ["0", "-5"] {
+    expect problem_with("{kind.verb} {number}{kind.unit} {kind.name}")
+      == "1: impossible amount {number}{kind.unit}: it has to be more than 0"
+  }
+
+  for number in ["{kind.limit}.000001", "9000000000000"] {
+    expect problem_with("{kind.verb} {number}{kind.unit} {kind.name}")
+      == "1: impossible amount {number}{kind.unit}: it's more than the tank's 100 L of water"
+  }
+}
+
+test "a timestamp has a real date and a time" {
+  expect problems_in("0000-01-01 00:00 top-up\n9999-12-31 23:59 top-up") == ""
+  for date in ["2027-02-29", "4/1/2027", "2027-01-04T09:00"] {
+    expect problems_in("{date} 09:00 top-up")
+      == "1: expected a real date as YYYY-MM-DD, but found \"{date}\""
+  }
+
+  for clock in ["", "24:00", "09:60", "9:00", "09:00:30"] {
+    expect problems_in("2027-01-04 {clock} top-up")
+      == "1: expected a time from 00:00 to 23:59 after the date"
+  }
+}
+
+test "an unknown event, or a top-up with anything but pure water, is reported" {
+  expect problem_with(each("", "feed 1 g")) == "1: expected dose, change or top-up after the time"
+  expect problem_with("top-up 2 L tap") == `1: unexpected "tap" after 2 L`
+}
