@@ -1,0 +1,82 @@
+// These tests run the real main on a simulated machine.
+import server/scenarios { CommandResult, run_command }
+
+const example_tank: [u8] = embed "../examples/tank.txt"
+const example_log: [u8] = embed "../examples/log.txt"
+
+fn expect_run(tank: [u8], log: [u8], expected: CommandResult) {
+  scenarios.run(main, autostart: false, () => {
+    scenarios.write_file("tank", tank)
+    scenarios.write_file("log", log)
+    expect run_command("tank log") == expected
+  })
+}
+
+fn refused(problems: [Str]) -> CommandResult {
+  summary = "aquadose: no levels are shown, since they could be wrong"
+  CommandResult { exit_code: 1, stderr: "{problems.join("\n")}\n{summary}\n" }
+}
+
+test "the example, as worked out by hand" with scenarios {
+  stdout = """
+    Estimated mg/L at full volume (120 L), ignoring what plants absorb
+
+    Time              Line  Event                    NO3       K     Fe
+                            start                 10.000   5.000  0.000
+    2027-01-04 09:00     1  dose 1.5 g KNO3       17.663   9.838  0.000
+    2027-01-05 09:00     2  dose 10 mL Trace Mix  17.663   9.838  0.100
+    2027-01-07 20:00     3  top-up 3 L            17.663   9.838  0.100
+    2027-01-10 10:00     5  change 50% tap        11.331   5.919  0.050
+    2027-01-10 10:00     4  dose 1.5 g KNO3       18.994  10.756  0.050
+    2027-01-17 10:00     6  change 30 L RO        14.245   8.067  0.038
+
+    """
+  expect_run(example_tank, example_log, CommandResult { stdout })
+}
+
+test "an empty log shows the starting levels" with scenarios {
+  stdout = """
+    Estimated mg/L at full volume (120 L), ignoring what plants absorb
+
+    Time  Line  Event     NO3      K     Fe
+                start  10.000  5.000  0.000
+
+    """
+  expect_run(example_tank, "", CommandResult { stdout })
+}
+
+test "every bad line of the log is reported, and no levels are shown" with scenarios {
+  log = """
+    2027-01-04 09:00 dose 1.5 g KN03
+    2027-01-05 09:00 dose 1.5 g KNO3
+    2027-01-10 10:00 change 150 L tap
+    """
+  expect_run(example_tank, log, refused([
+    `log:1: unknown fertilizer "KN03" (the tank file has KNO3, Trace Mix)`,
+    "log:3: impossible amount 150 L: it's more than the tank's 120 L of water",
+  ]))
+}
+
+test "a dose that makes a level impossible is reported" with scenarios {
+  expect_run(
+    example_tank,
+    "2027-01-04 09:00 dose 100000 g KNO3\n".repeat(3),
+    refused(["log:2: impossible amount: this dose would take a level above 1000000 mg/L"]),
+  )
+}
+
+test "a mistake in the tank file is reported under that file's name" with scenarios {
+  expect_run("", example_log, refused([`tank: needs a line like "volume: 120 L"`]))
+  expect_run("volume: -1 L", example_log, refused([
+    "tank:1: impossible amount -1 L: a tank holds more than 0 L",
+  ]))
+}
+
+test "a missing file or operand exits with 2" with scenarios {
+  scenarios.run(main, autostart: false, () => {
+    scenarios.write_file("tank", example_tank)
+    expect run_command("tank log")
+      == CommandResult { exit_code: 2, stderr: "aquadose: \"log\": no such file or folder\n" }
+    expect run_command("tank").exit_code == 2
+  })
+}
