@@ -1,0 +1,41 @@
+#!/bin/sh
+# Runs the built program, $PROGRAM, on a log far longer than any real one.
+set -eu
+
+expect_equal() {
+  [ "$1" = "$2" ] || { echo "expected '$2', but got '$1'"; exit 1; }
+}
+
+cat > tank <<'END'
+volume: 100 L
+start: NO3 0 mg/L
+fertilizer Nitro: NO3 100 mg/mL
+water tap: NO3 4 mg/L
+END
+
+# 300,000 events, written newest first, with each dose before the change that shares its timestamp.
+awk 'BEGIN {
+  for (year = 2999; year >= 2000; year--)
+    for (month = 10; month >= 1; month--)
+      for (day = 10; day >= 1; day--) {
+        date = sprintf("%d-%02d-%02d", year, month, day)
+        print date, "20:00 top-up 1 L"
+        print date, "09:00 dose 10 mL Nitro"
+        print date, "09:00 change 50% tap"
+      }
+}' > log
+
+# Adding 10 mg/L after each half change with 4 mg/L settles where x = (x + 4) / 2 + 10.
+"$PROGRAM" tank log > out
+expect_equal "$(awk 'END { print NR }' out)" 300004
+expect_equal "$(tail -n 3 out | tr -s ' ')" "2999-10-10 09:00 3 change 50% tap 14.000
+2999-10-10 09:00 2 dose 10 mL Nitro 24.000
+2999-10-10 20:00 1 top-up 1 L 24.000"
+
+# However many lines are bad, each is reported.
+sed 's/Nitro/Nitrate/' log > misspelled
+code=0
+"$PROGRAM" tank misspelled > out 2> err || code=$?
+expect_equal "$code" 1
+expect_equal "$(cat out)" ""
+expect_equal "$(grep -c '^misspelled:[0-9]*: unknown fertilizer "Nitrate"' err)" 100000
