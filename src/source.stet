@@ -27,8 +27,8 @@ pub fn lines(input: [u8]) -> List<Line> {
 
 // Within a line, only a # that stands alone begins a comment, so that "Mix #2" isn't read as "Mix".
 fn without_comment(line: [u8]) -> [u8] {
-  // An editor shows what follows a lone CR as another line, so a comment mustn't swallow it.
-  if line.has('\r') { return line }
+  // This line will be refused, and a comment mustn't swallow what looks like the next one.
+  if has_stray_break(line) { return line }
   if line.starts_with("#") { return line[..0] }
 
   for at in 1..line.size {
@@ -39,9 +39,18 @@ fn without_comment(line: [u8]) -> [u8] {
   line
 }
 
+// An editor may show what follows any of these as another line.
+fn has_stray_break(line: [u8]) -> Bool {
+  ["\r", "\u{b}", "\u{c}", "\u{85}", "\u{2028}", "\u{2029}"].any(mark => line.contains(mark))
+}
+
 // Returns the line's words, with one space between each two.
 fn Line.text(self) -> Text {
   text = @bytes.utf8() else fail Mistake { message: "the line isn't UTF-8 text" }
+  if has_stray_break(@bytes) {
+    fail Mistake { message: "lines have to end with LF or CR LF" }
+  }
+
   if @bytes.any(byte => byte < ' ' and byte != '\t') {
     fail Mistake { message: "the line has a control character in it" }
   }

@@ -24,9 +24,11 @@ test "spacing, CR LF and a byte-order mark make no difference" {
 }
 
 test "every bad line is reported" {
-  expect rejected_lines(concat(["bad\nfine\n", [0xff], "\nbad"])) == [1, 3, 4]
+  expect rejected_lines(concat(["bad\nfine\n", [0xff], "\nbad\na\u{1b}b"])) == [1, 3, 4, 5]
 }
 
-test "lines that end with a lone CR can't hide in a comment" {
-  expect rejected_lines("# January\rdose\rdose\r") == [1]
+test "lines with another kind of ending can't hide in a comment" {
+  end = each("\r", "\u{b}", "\u{c}", "\u{85}", "\u{2028}", "\u{2029}")
+  expect rejected_lines("# January{end}dose{end}dose{end}") == [1]
+  expect rejected_lines("dose # January{end}dose") == [1]
 }
