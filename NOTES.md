@@ -16,3 +16,22 @@
    timestamp, whichever was written first.
 5. No line is skipped. An unknown fertilizer, an impossible amount or anything else that can't be
    read is reported with its line, and then no levels are shown.
+
+## Other rules
+- A dose, a change or a top-up of 0 is an impossible amount, as is one larger than the tank. A
+  powder is compared with the weight of the tank's water.
+- No level can be above 1,000,000 mg/L, and no fertilizer has more than 1000 mg of a nutrient in a
+  g or a mL. Only the first dose that takes a level past that is reported, once every line can be
+  read.
+- A liquid dose doesn't add to the tank's volume.
+- A timestamp is `YYYY-MM-DD HH:MM` on the user's own clock, with no time zone. The time is
+  required, since a guess could put a dose on the wrong side of a water change.
+- Among events with the same timestamp, the changes come first in their written order, and then the
+  doses and top-ups in theirs. Two identical lines are two events.
+- A number has a decimal point and at most six places. Commas and exponents are refused.
+- Names have to match exactly, including their case, and can have spaces. A unit's case is free.
+- A nutrient that isn't on the `start` line is a mistake, and so is anything that the tank file
+  gives twice.
+- The log is checked only once the tank file has no mistakes.
+- Both files are UTF-8, and their lines end with LF or CR LF.
+- Levels are shown to three places, with a half going up.
