@@ -15,8 +15,14 @@ const byte_order_mark: [u8; 3] = [0xef, 0xbb, 0xbf]
 
 // Returns every line that isn't blank or a comment.
 pub fn lines(input: [u8]) -> List<Line> {
+  claim are_lines_of(input, result)
+
   var found = List<Line>(), number = 0
   for raw in (input.strip_prefix(byte_order_mark) else input).split('\n') {
+    invariant 0 <= number <= written_lines(input).size
+    invariant _rest.remaining() == written_lines(input)[number..]
+    invariant are_lines_among(written_lines(input), number, found)
+
     number += 1
     bytes = without_comment(raw.trim())
     if not bytes.is_empty() { found.push(Line { number, bytes }) }
@@ -27,6 +33,8 @@ pub fn lines(input: [u8]) -> List<Line> {
 
 // Within a line, only a # that stands alone begins a comment, so that "Mix #2" isn't read as "Mix".
 fn without_comment(line: [u8]) -> [u8] {
+  claim result == content(line)
+
   // This line will be refused, and a comment mustn't swallow what looks like the next one.
   if has_stray_break(line) { return line }
   if line.starts_with("#") { return line[..0] }
@@ -41,6 +49,8 @@ fn without_comment(line: [u8]) -> [u8] {
 
 // An editor may show what follows any of these as another line.
 fn has_stray_break(line: [u8]) -> Bool {
+  claim result == looks_like_two_lines(line)
+
   ["\r", "\u{b}", "\u{c}", "\u{85}", "\u{2028}", "\u{2029}"].any(mark => line.contains(mark))
 }
 
@@ -75,4 +85,51 @@ pub fn parse_all<T: Owned>(entries: [Line], parse: fn(Int, Str) -> T fails Mista
 
   if not problems.is_empty() { fail Rejected { problems } }
   parsed
+}
+
+// The file's lines as an editor numbers them, from 1, including blank lines and comments.
+spec fn written_lines(input: [u8]) -> List<List<u8>> {
+  (if input.starts_with([0xef, 0xbb, 0xbf]) { input[3..] } else { input }).parts('\n')
+}
+
+spec fn looks_like_two_lines(line: [u8]) -> Bool {
+  line.contains("\r")
+    or line.contains("\u{b}")
+    or line.contains("\u{c}")
+    or line.contains("\u{85}")
+    or line.contains("\u{2028}")
+    or line.contains("\u{2029}")
+}
+
+spec fn is_comment_mark(line: [u8], at: Int) -> Bool {
+  0 <= at < line.size
+    and line[at] == '#'
+    and (at == 0 or (line[at - 1].is_space() and (at == line.size - 1 or line[at + 1].is_space())))
+}
+
+// What comes before a line's comment.
+spec fn content(line: [u8]) -> [u8] {
+  if looks_like_two_lines(line) { return line }
+  line[..range_list(0, line.size).find_where(at => is_comment_mark(line, at)) else line.size]
+}
+
+// `found` has each line of the file that says something, once, in order and under its own number.
+pub spec fn are_lines_of(input: [u8], found: [Line]) -> Bool {
+  are_lines_among(written_lines(input), written_lines(input).size, found)
+}
+
+// The same, for the first `count` lines.
+spec fn are_lines_among(written: [List<u8>], count: Int, found: [Line]) -> Bool {
+  0 <= count <= written.size
+    and every i in 0..count {
+      content(written[i].trim()).size == 0 or any line in found { line.number == i + 1 }
+    }
+    and every line in found {
+      1 <= line.number <= count
+        and line.bytes.size > 0
+        and line.bytes == content(written[line.number - 1].trim())
+    }
+    and every later in 0..found.size {
+      every earlier in 0..later { found[earlier].number < found[later].number }
+    }
 }
