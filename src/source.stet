@@ -55,7 +55,10 @@ fn has_stray_break(line: [u8]) -> Bool {
 }
 
 // Returns the line's words, with one space between each two.
-fn Line.text(self) -> Text {
+pub fn Line.text(self) -> Text {
+  claim succeeds == is_plain_text(@bytes)
+  claim if succeeds { result == @bytes.word_list().join(" ") }
+
   text = @bytes.utf8() else fail Mistake { message: "the line isn't UTF-8 text" }
   if has_stray_break(@bytes) {
     fail Mistake { message: "lines have to end with LF or CR LF" }
@@ -71,10 +74,25 @@ fn Line.text(self) -> Text {
 // Parses each line, given its number and text. If any has a mistake, fails with all that do.
 pub fn parse_all<T: Owned>(entries: [Line], parse: fn(Int, Str) -> T fails Mistake) -> List<T> {
   claim if succeeds { result.size == entries.size }
+  claim if succeeds {
+    every i, line in entries {
+      line.text() returns text
+        and parse(line.number, text) returns item
+        and identical(item, result[i])
+    }
+  }
+
   claim if fails Rejected(e) { not e.problems.is_empty() }
 
+  // Every bad line is reported once, in order and under its own number, and no good line is.
+  claim if fails Rejected(e) {
+    e.problems == entries.filter_map(line => problem_in(line, parse))
+  }
+
   var parsed = List<T>(), problems = List<Problem>()
-  for line in entries {
+  for at, line in entries {
+    invariant problems == entries[..at].filter_map(done => problem_in(done, parse))
+
     item = parse(line.number, line.text()) catch mistake {
       problems.push(Problem { line_number: line.number, message: mistake.message })
       continue
@@ -132,4 +150,18 @@ spec fn are_lines_among(written: [List<u8>], count: Int, found: [Line]) -> Bool 
     and every later in 0..found.size {
       every earlier in 0..later { found[earlier].number < found[later].number }
     }
+}
+
+spec fn is_plain_text(line: [u8]) -> Bool {
+  is_utf8(line)
+    and not looks_like_two_lines(line)
+    and every byte in line { byte >= ' ' or byte == '\t' }
+}
+
+spec fn problem_in<T: Exact>(line: Line, parse: fn(Int, Str) -> T fails Mistake) -> Problem? {
+  _ = parse(line.number, line.text()) catch mistake {
+    return Problem { line_number: line.number, message: mistake.message }
+  }
+
+  none
 }
