@@ -13,6 +13,7 @@ pub data LevelTooHigh { dose: Event }
 fn in_replay_order(events: [Event]) -> List<Event> {
   claim is_permutation(result, events)
   claim is_in_order(result)
+  claim if is_as_written(events) { keeps_written_ties(result) }
 
   events.sorted_by(event => (event.time, if event.action is :change(_, _) { 0 } else { 1 }))
 }
@@ -23,6 +24,8 @@ pub fn replay(events: [Event], start: [Level], volume: Liters) -> History {
   claim if succeeds {
     is_permutation(result.events, events) and is_in_order(result.events)
   }
+
+  claim if succeeds and is_as_written(events) { keeps_written_ties(result.events) }
 
   claim if succeeds {
     result.levels.size == result.events.size
@@ -56,6 +59,30 @@ spec fn is_in_order(events: [Event]) -> Bool {
     }
   }
 }
+
+// The events are in the order of their lines, and no line has two.
+pub spec fn is_as_written(events: [Event]) -> Bool {
+  every later in 0..events.size {
+    every earlier in 0..later { events[earlier].line_number < events[later].line_number }
+  }
+}
+
+// At one timestamp, the changes come first in their written order, and then the rest in theirs.
+spec fn keeps_written_ties(events: [Event]) -> Bool {
+  every later in 0..events.size {
+    every earlier in 0..later {
+      if events[earlier].time == events[later].time {
+        if is_change(events[earlier]) == is_change(events[later]) {
+          events[earlier].line_number < events[later].line_number
+        } else {
+          is_change(events[earlier])
+        }
+      }
+    }
+  }
+}
+
+spec fn is_change(event: Event) -> Bool { event.action is :change(_, _) }
 
 // Each set of levels is what its event makes of the one before.
 spec fn is_chain(events: [Event], start: [Level], levels: [List<Level>], volume: Liters) -> Bool {

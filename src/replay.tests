@@ -38,3 +38,9 @@ test "the dose that makes a level impossible is named" {
     dose: Event { line_number: 1, .. },
   }
 }
+
+test "of two complete changes at one timestamp, the one that's written last fills the tank" {
+  all = Share { part: 1, whole: 1 }
+  expect history_of([(0, :change(all, [5])), (0, :change(all, [0]))]).levels == [[5], [0]]
+  expect history_of([(0, :change(all, [0])), (0, :change(all, [5]))]).levels == [[0], [5]]
+}
