@@ -35,6 +35,9 @@ pub fn replay(events: [Event], start: [Level], volume: Liters) -> History {
   // Nothing but a dose can stop a replay.
   claim if fails LevelTooHigh(e) { e.dose.action is :dose(_, _) and events.has(e.dose) }
 
+  // It does so only if it passes the limit, after all of the events before it stayed within it.
+  claim if fails LevelTooHigh(e) { stops_at(e.dose, in_replay_order(events), start, volume) }
+
   ordered = in_replay_order(events)
   var levels = List<List<Level>>()
   for i, event in ordered {
@@ -87,10 +90,78 @@ spec fn is_change(event: Event) -> Bool { event.action is :change(_, _) }
 // Each set of levels is what its event makes of the one before.
 spec fn is_chain(events: [Event], start: [Level], levels: [List<Level>], volume: Liters) -> Bool {
   levels.size <= events.size and every i in 0..levels.size {
-    tank.follows(
-      events[i].action,
-      if i == 0 { start } else { levels[i - 1][..] },
-      levels[i],
+    tank.follows(events[i].action, levels_before(i, start, levels), levels[i], volume)
+  }
+}
+
+spec fn levels_before(at: Int, start: [Level], levels: [List<Level>]) -> [Level] {
+  if 0 < at <= levels.size { levels[at - 1] } else { start }
+}
+
+// The events before `dose` lead to levels that it would take past the limit.
+spec fn stops_at(dose: Event, events: [Event], start: [Level], volume: Liters) -> Bool {
+  any levels: List<List<Level>> {
+    is_chain(events, start, levels, volume)
+      and levels.size < events.size
+      and events[levels.size] == dose
+      and tank.overflows(dose.action, levels_before(levels.size, start, levels), volume)
+  }
+}
+
+// The rules leave no choice of levels, so `is_chain` says exactly what a replay gives.
+pub proof fn chains_agree(
+  events: [Event],
+  start: [Level],
+  short: [List<Level>],
+  long: [List<Level>],
+  volume: Liters,
+) {
+  require is_chain(events, start, short, volume), is_chain(events, start, long, volume)
+  require short.size <= long.size
+  claim short == long[..short.size]
+
+  if short.size > 0 {
+    at = short.size - 1
+    chains_agree(events, start, short[..at], long, volume)
+    prove levels_before(at, start, short) == levels_before(at, start, long)
+    tank.has_one_outcome(
+      events[at].action,
+      levels_before(at, start, short),
+      short[at],
+      long[at],
+      volume,
+    )
+  }
+}
+
+// A log that's refused has no history that stays within the limit.
+pub proof fn refusal_is_forced(
+  dose: Event,
+  events: [Event],
+  start: [Level],
+  levels: [List<Level>],
+  volume: Liters,
+) {
+  require stops_at(dose, events, start, volume), is_chain(events, start, levels, volume)
+  claim levels.size < events.size
+
+  prove every partial: List<List<Level>> {
+    if is_chain(events, start, partial, volume) and partial.size < levels.size {
+      not tank.overflows(
+        events[partial.size].action,
+        levels_before(partial.size, start, partial),
+        volume,
+      )
+    }
+  } by {
+    at = partial.size
+    chains_agree(events, start, partial, levels, volume)
+    prove levels_before(at, start, partial) == levels_before(at, start, levels)
+    tank.has_one_outcome(
+      events[at].action,
+      levels_before(at, start, levels),
+      levels[at],
+      levels[at],
       volume,
     )
   }

@@ -44,3 +44,12 @@ test "of two complete changes at one timestamp, the one that's written last fill
   expect history_of([(0, :change(all, [5])), (0, :change(all, [0]))]).levels == [[5], [0]]
   expect history_of([(0, :change(all, [0])), (0, :change(all, [5]))]).levels == [[0], [5]]
 }
+
+test "a dose is refused for the level that it reaches, and not for its size" {
+  huge: Action = :dose(60_000, [1000])
+  expect history_of([(0, huge), (1, huge), (1, half_change)]).levels
+    == [[600_020], [300_010], [900_010]]
+  expect history_of([(0, huge), (1, huge), (2, half_change), (3, huge)]) fails LevelTooHigh {
+    dose: Event { line_number: 2, .. },
+  }
+}

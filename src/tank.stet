@@ -120,9 +120,17 @@ spec fn is_mixed(before: Level, after: Level, share: Share, new_water: Level) ->
   holds(after, share.whole, mass(before.units, share.whole) - removed + added)
 }
 
+spec fn has_one_for_each(action: Action, levels: [Level]) -> Bool {
+  match action {
+    :dose(_, strengths) => strengths.size == levels.size
+    :change(_, new_water) => new_water.size == levels.size
+    :top_up => true
+  }
+}
+
 // `after` is what the action makes of `before`.
 pub spec fn follows(action: Action, before: [Level], after: [Level], volume: Liters) -> Bool {
-  action.fits(before.size) and after.size == before.size and match action {
+  has_one_for_each(action, before) and after.size == before.size and match action {
     :dose(amount, strengths) => every i in 0..before.size {
       is_dosed(before[i], after[i], amount, strengths[i], volume)
     }
@@ -133,9 +141,25 @@ pub spec fn follows(action: Action, before: [Level], after: [Level], volume: Lit
   }
 }
 
-spec fn overflows(action: Action, levels: [Level], volume: Liters) -> Bool {
-  action.fits(levels.size) and action is :dose(amount, strengths) and any i in 0..levels.size {
-    mass(levels[i].units, volume) + dose_mass(amount, strengths[i])
-      > mass(1_000_000_000_000_000, volume)
-  }
+// The action is a dose that would put more of some nutrient in the tank than 1,000,000 mg/L.
+pub spec fn overflows(action: Action, levels: [Level], volume: Liters) -> Bool {
+  has_one_for_each(action, levels)
+    and action is :dose(amount, strengths)
+    and any i in 0..levels.size {
+      mass(levels[i].units, volume) + dose_mass(amount, strengths[i])
+        > mass(1_000_000_000_000_000, volume)
+    }
+}
+
+// The balances leave no choice: an action has just one result, or none if it overflows.
+pub proof fn has_one_outcome(
+  action: Action,
+  before: [Level],
+  after: [Level],
+  other: [Level],
+  volume: Liters,
+) {
+  require follows(action, before, after, volume)
+  claim if follows(action, before, other, volume) { other == after }
+  claim not overflows(action, before, volume)
 }
