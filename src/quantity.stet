@@ -28,6 +28,17 @@ const number_characters = ascii_set("0123456789.,+-")
 // Reads a quantity from the start of `text`, in one of `units`, and returns what follows it too.
 pub fn read_prefix(text: Str, units: [Unit]) -> (Quantity, Str) {
   claim if succeeds { units.has(result.0.unit) }
+  claim if succeeds {
+    starts_with(text, result.0.number, result.0.unit) and result.1 == after_unit(text)
+  }
+
+  claim every number: Number {
+    every unit in units {
+      if starts_with(text, number, unit) {
+        succeeds and result.0.number == number and result.0.unit == unit
+      }
+    }
+  }
 
   number_end = text.skip(0, number_characters)
   digits = text[..number_end]
@@ -50,6 +61,16 @@ pub fn read_prefix(text: Str, units: [Unit]) -> (Quantity, Str) {
 
 // Reads a quantity that's the whole of `text`.
 pub fn read(text: Str, units: [Unit]) -> Quantity {
+  claim if succeeds {
+    units.has(result.unit) and spells(text, result.number, result.unit)
+  }
+
+  claim every number: Number {
+    every unit in units {
+      if spells(text, number, unit) { succeeds and result.number == number and result.unit == unit }
+    }
+  }
+
   (quantity, rest) = read_prefix(text, units)
   if not rest.is_empty() {
     fail Mistake { message: "unexpected \"{rest}\" after {quantity}" }
@@ -67,3 +88,24 @@ fn choices(units: [Unit]) -> Text { units.map(unit => unit.symbol).join(" or ") 
 fn shown(found: Str) -> Text {
   if found.is_empty() { "nothing" } else { "\"{found}\"" }
 }
+
+const written_in_numbers = ascii_set("+-0123456789.,")
+
+// `text` begins with exactly this number, not rounded, and then with this unit as a word.
+pub spec fn starts_with(text: Str, number: Number, unit: Unit) -> Bool {
+  end = text.bytes.skip(0, written_in_numbers)
+  end > 0
+    and Number.read(text[..end]) == number
+    and unit.symbol.equals_no_case_ascii(after_number(text).cut(' ').0)
+}
+
+// `text` is this number and this unit, and nothing more.
+pub spec fn spells(text: Str, number: Number, unit: Unit) -> Bool {
+  starts_with(text, number, unit) and after_unit(text) == ""
+}
+
+spec fn after_number(text: Str) -> Str {
+  text[text.bytes.skip(0, written_in_numbers)..].trim_start()
+}
+
+pub spec fn after_unit(text: Str) -> Str { after_number(text).cut(' ').1 else "" }
