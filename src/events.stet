@@ -8,10 +8,24 @@ import ./tank { Action, Amount, Liters, Share }
 
 // Returns the events in the order in which they're written.
 pub fn read(input: [u8], aquarium: Setup) -> List<Event> {
+  claim if succeeds {
+    are_events_of(input, aquarium, result) and replay.is_as_written(result)
+  }
+
+  // Exactly the lines that record no event are reported.
+  claim if fails source.Rejected(e) { are_problems_of(input, aquarium, e.problems) }
+
   source.parse_all(source.lines(input), (number, text) => parse_event(number, text, aquarium))
 }
 
 fn parse_event(line_number: Int, text: Str, aquarium: Setup) -> Event {
+  claim if succeeds {
+    result.line_number == line_number and records(text, aquarium, result)
+  }
+
+  // No valid line is refused.
+  claim if any event: Event { records(text, aquarium, event) } { succeeds }
+
   (date, after_date) = first_word(text)
   (clock, description) = first_word(after_date)
   when = parse_timestamp(date, clock)
@@ -32,6 +46,8 @@ fn first_word(text: Str) -> (Str, Str) {
 
 // The time is required, since guessing one could put a dose on the wrong side of a water change.
 fn parse_timestamp(date: Str, clock: Str) -> Moment {
+  claim if timestamp(date, clock) is some(moment) { succeeds and result == moment } else { fails }
+
   day = time.Date.parse(date)
     else fail Mistake { message: "expected a real date as YYYY-MM-DD, but found \"{date}\"" }
   if clock.size == "HH:MM".size and time.TimeOfDay.parse(clock) is some(time_of_day) {
@@ -42,6 +58,11 @@ fn parse_timestamp(date: Str, clock: Str) -> Moment {
 }
 
 fn parse_dose(details: Str, aquarium: Setup) -> Action {
+  claim if succeeds { is_dose(details, aquarium, result) }
+  claim every action: Action {
+    if is_dose(details, aquarium, action) { succeeds }
+  }
+
   (given, name) = quantity.read_prefix(details, [:milliliters, :grams])
   fertilizer = aquarium.fertilizers.get(name)
     else fail unknown("fertilizer", name, aquarium.fertilizers.keys())
@@ -55,6 +76,11 @@ fn parse_dose(details: Str, aquarium: Setup) -> Action {
 }
 
 fn parse_change(details: Str, aquarium: Setup) -> Action {
+  claim if succeeds { is_change(details, aquarium, result) }
+  claim every action: Action {
+    if is_change(details, aquarium, action) { succeeds }
+  }
+
   (given, name) = quantity.read_prefix(details, [:percent, :liters])
   new_water = aquarium.waters.get(name) else fail unknown("water", name, aquarium.waters.keys())
   :change(share_of_tank(given, aquarium.volume), new_water)
@@ -62,6 +88,11 @@ fn parse_change(details: Str, aquarium: Setup) -> Action {
 
 // The amount changes no level, so it may be left out. A wrong one still suggests a wrong line.
 fn parse_top_up(details: Str, volume: Liters) -> Action {
+  claim if succeeds { is_top_up(details, volume, result) }
+  claim every action: Action {
+    if is_top_up(details, volume, action) { succeeds }
+  }
+
   if not details.is_empty() { _ = share_of_tank(quantity.read(details, [:liters]), volume) }
   :top_up
 }
@@ -105,4 +136,79 @@ fn unknown(kind: Str, name: Str, known: [Text]) -> Mistake {
   problem = if name.is_empty() { "expected the {kind}'s name" } else { "unknown {kind} \"{name}\"" }
   choices = if known.is_empty() { "none" } else { known.join(", ") }
   Mistake { message: "{problem} (the tank file has {choices})" }
+}
+
+// There's one event for each line that isn't blank or a comment, and it's what that line records.
+pub spec fn are_events_of(input: [u8], aquarium: Setup, events: [Event]) -> Bool {
+  lines = source.lines(input)
+  events.size == lines.size and every i, line in lines {
+    events[i].line_number == line.number
+      and line.words() is some(text)
+      and records(text, aquarium, events[i])
+  }
+}
+
+pub spec fn are_problems_of(input: [u8], aquarium: Setup, problems: [source.Problem]) -> Bool {
+  problems.size > 0
+    and every line in source.lines(input) {
+      is_valid(line, aquarium) or any problem in problems { problem.line_number == line.number }
+    }
+    and every problem in problems {
+      any line in source.lines(input) {
+        problem.line_number == line.number and not is_valid(line, aquarium)
+      }
+    }
+}
+
+spec fn is_valid(line: source.Line, aquarium: Setup) -> Bool {
+  line.words() is some(text) and any event: Event { records(text, aquarium, event) }
+}
+
+// What a line of the log means: a date, a time, a verb and its details, with a space between each.
+spec fn records(text: Str, aquarium: Setup, event: Event) -> Bool {
+  opaque
+
+  description = tail(tail(text))
+  details = tail(description)
+  timestamp(head(text), head(tail(text))) == event.time
+    and event.description == description
+    and match head(description) {
+      "dose" => is_dose(details, aquarium, event.action)
+      "change" => is_change(details, aquarium, event.action)
+      "top-up" => is_top_up(details, aquarium.volume, event.action)
+      else => false
+    }
+}
+
+spec fn head(text: Str) -> Str { text.cut(' ').0 }
+spec fn tail(text: Str) -> Str { text.cut(' ').1 else "" }
+
+spec fn timestamp(date: Str, clock: Str) -> Moment? {
+  if date.size != 10 or clock.size != 5 { return none }
+  (try time.Date.parse(date)).at(try time.TimeOfDay.parse(clock))
+}
+
+// A dose has the written amount, in the named fertilizer's own unit, and that one's contents.
+spec fn is_dose(details: Str, aquarium: Setup, action: Action) -> Bool {
+  action is :dose(amount, strengths)
+    and aquarium.fertilizers.get(quantity.after_unit(details)) is some(fertilizer)
+    and strengths == fertilizer.strengths
+    and quantity.starts_with(details, amount, fertilizer.dose_unit)
+    and amount.units <= aquarium.volume.units * 1000
+}
+
+// A change swaps the written percentage, or the written liters of the tank's, for the named water.
+spec fn is_change(details: Str, aquarium: Setup, action: Action) -> Bool {
+  action is :change(share, new_water)
+    and aquarium.waters.get(quantity.after_unit(details)) is some(water)
+    and new_water == water
+    and (quantity.starts_with(details, share.part, :percent) and share.whole == 100
+      or quantity.starts_with(details, share.part, :liters) and share.whole == aquarium.volume)
+}
+
+spec fn is_top_up(details: Str, volume: Liters, action: Action) -> Bool {
+  action is :top_up
+    and (details == "" or any liters: tank.Number {
+      quantity.spells(details, liters, :liters) and 0 < liters <= volume
+    })
 }

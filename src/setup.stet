@@ -6,6 +6,7 @@ import ./tank { Level, Liters, MgPerLiter, Strength }
 
 // `dose_unit` is mL for a liquid and g for a powder.
 pub data Fertilizer { dose_unit: Unit, strengths: List<Strength> }
+  where dose_unit is :milliliters | :grams
 
 // Each list of levels or strengths is in the order of `nutrients`.
 pub data Setup {

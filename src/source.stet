@@ -55,9 +55,8 @@ fn has_stray_break(line: [u8]) -> Bool {
 }
 
 // Returns the line's words, with one space between each two.
-pub fn Line.text(self) -> Text {
-  claim succeeds == is_plain_text(@bytes)
-  claim if succeeds { result == @bytes.word_list().join(" ") }
+fn Line.text(self) -> Text {
+  claim if @words() is some(words) { succeeds and result == words } else { fails }
 
   text = @bytes.utf8() else fail Mistake { message: "the line isn't UTF-8 text" }
   if has_stray_break(@bytes) {
@@ -76,7 +75,7 @@ pub fn parse_all<T: Owned>(entries: [Line], parse: fn(Int, Str) -> T fails Mista
   claim if succeeds { result.size == entries.size }
   claim if succeeds {
     every i, line in entries {
-      line.text() returns text
+      line.words() is some(text)
         and parse(line.number, text) returns item
         and identical(item, result[i])
     }
@@ -89,16 +88,42 @@ pub fn parse_all<T: Owned>(entries: [Line], parse: fn(Int, Str) -> T fails Mista
     e.problems == entries.filter_map(line => problem_in(line, parse))
   }
 
+  outcomes = entries.map(line => parse_line(line, parse))
+  prove every i, line in entries { problem_of(outcomes[i]) == problem_in(line, parse) }
+  prove every n in 0..=entries.size {
+    outcomes[..n].filter_map(outcome => problem_of(outcome))
+      == entries[..n].filter_map(line => problem_in(line, parse))
+  }
+
+  gather(outcomes)
+}
+
+type Outcome<T> = parsed(T) | refused(Problem)
+
+fn parse_line<T: Owned>(line: Line, parse: fn(Int, Str) -> T fails Mistake) -> Outcome<T> {
+  item = parse(line.number, line.text()) catch mistake {
+    return :refused(Problem { line_number: line.number, message: mistake.message })
+  }
+
+  :parsed(item)
+}
+
+fn gather<T: Owned>(take outcomes: List<Outcome<T>>) -> List<T> {
+  claim if succeeds {
+    result.size == outcomes.size
+      and every i, outcome in outcomes { outcome is :parsed(item) and identical(item, result[i]) }
+  }
+
+  claim if fails Rejected(e) {
+    not e.problems.is_empty() and e.problems == outcomes.filter_map(outcome => problem_of(outcome))
+  }
+
   var parsed = List<T>(), problems = List<Problem>()
-  for at, line in entries {
-    invariant problems == entries[..at].filter_map(done => problem_in(done, parse))
-
-    item = parse(line.number, line.text()) catch mistake {
-      problems.push(Problem { line_number: line.number, message: mistake.message })
-      continue
+  for outcome in take outcomes {
+    match take outcome {
+      :parsed(item) => parsed.push(item)
+      :refused(problem) => problems.push(problem)
     }
-
-    parsed.push(item)
   }
 
   if not problems.is_empty() { fail Rejected { problems } }
@@ -152,6 +177,11 @@ spec fn are_lines_among(written: [List<u8>], count: Int, found: [Line]) -> Bool 
     }
 }
 
+// The line's words with one space between each two, or none if it isn't plain text.
+pub spec fn Line.words(self) -> Str? {
+  if is_plain_text(@bytes) { @bytes.word_list().join(" ").utf8() } else { none }
+}
+
 spec fn is_plain_text(line: [u8]) -> Bool {
   is_utf8(line)
     and not looks_like_two_lines(line)
@@ -164,4 +194,8 @@ spec fn problem_in<T: Exact>(line: Line, parse: fn(Int, Str) -> T fails Mistake)
   }
 
   none
+}
+
+spec fn problem_of<T: Owned>(outcome: Outcome<T>) -> Problem? {
+  if outcome is :refused(problem) { problem } else { none }
 }
