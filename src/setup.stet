@@ -4,9 +4,10 @@ import ./quantity { Quantity, Unit }
 import ./source { Mistake, Problem, Rejected }
 import ./tank { Level, Liters, MgPerLiter, Strength }
 
-// `dose_unit` is mL for a liquid and g for a powder.
-pub data Fertilizer { dose_unit: Unit, strengths: List<Strength> }
-  where dose_unit is :milliliters | :grams
+// A liquid is dosed in mL, and a powder in g.
+pub type DoseUnit = Unit where it is :milliliters | :grams
+
+pub data Fertilizer { dose_unit: DoseUnit, strengths: List<Strength> }
 
 // Each list of levels or strengths is in the order of `nutrients`.
 pub data Setup {
@@ -23,7 +24,7 @@ data Entry { line_number: Int, declaration: Declaration }
 type Declaration =
   | volume(Liters)
   | start(Map<Text, Level>)
-  | fertilizer(name: Text, dose_unit: Unit, contents: Map<Text, Strength>)
+  | fertilizer(name: Text, dose_unit: DoseUnit, contents: Map<Text, Strength>)
   | water(name: Text, contents: Map<Text, Level>)
 
 // Lines are compared with each other only once all can be read. Otherwise one slip in the start
@@ -34,8 +35,44 @@ pub fn read(input: [u8]) -> Setup {
     declaration: parse_declaration(text),
   })
 
+  assemble(entries)
+}
+
+fn assemble(entries: [Entry]) -> Setup {
+  claim if succeeds { is_made_of(result, entries) }
+  claim succeeds
+    == (has_basics(entries) and every at in 0..entries.size { not clashes(entries, at) })
+  claim if fails Rejected(e) and has_basics(entries) {
+    are_clashes(e.problems, entries, entries.size)
+  }
+
   var setup = bare_tank(entries), problems = List<Problem>(), titles = Set<Text>()
-  for entry in entries {
+  for at, entry in entries {
+    invariant is_consistent(setup)
+    invariant any given in entries {
+      given.declaration is :volume(liters) and liters == setup.volume
+    }
+
+    invariant has_only(setup, entries[..at])
+    invariant every title: Text {
+      titles.has(title) == any done in entries[..at] { done.declaration.title() == title }
+    }
+
+    invariant are_clashes(problems, entries, at)
+    invariant problems.is_empty() == every i in 0..at { not clashes(entries, i) }
+    invariant if problems.is_empty() {
+      every done in entries[..at] {
+        titles.has(done.declaration.title()) and has(setup, done.declaration)
+      }
+    }
+
+    prove every done in entries[..at] {
+      (done.declaration.title() == entry.declaration.title())
+        == have_same_subject(done.declaration, entry.declaration)
+    } by {
+      titles_tell_subjects_apart(done.declaration, entry.declaration)
+    }
+
     {
       title = entry.declaration.title()
       if not titles.add(title) { fail Mistake { message: "{title} is given twice" } }
@@ -51,8 +88,35 @@ pub fn read(input: [u8]) -> Setup {
 
 // Returns the tank with no fertilizers or waters yet, so that the lines can be in any order.
 fn bare_tank(entries: [Entry]) -> Setup {
+  claim succeeds == has_basics(entries)
+  claim if succeeds {
+    is_consistent(result) and result.fertilizers.is_empty() and result.waters.is_empty()
+  }
+
+  claim if succeeds {
+    entries.first_where(entry => entry.declaration is :volume(_)) is some(first)
+      and has(result, first.declaration)
+  }
+
+  claim if succeeds {
+    entries.first_where(entry => entry.declaration is :start(_)) is some(first)
+      and has(result, first.declaration)
+  }
+
   var volume: Liters? = none, start: Map<Text, Level>? = none
-  for entry in entries {
+  for at, entry in entries {
+    invariant if entries[..at].first_where(done => done.declaration is :volume(_)) is some(first) {
+      first.declaration is :volume(liters) and volume == liters
+    } else {
+      volume is none
+    }
+
+    invariant if entries[..at].first_where(done => done.declaration is :start(_)) is some(first) {
+      first.declaration is :start(levels) and start is some(kept) and identical(kept, levels)
+    } else {
+      start is none
+    }
+
     if entry.declaration is :volume(liters) and volume is none { volume = liters }
     if entry.declaration is :start(levels) and start is none { start = levels }
   }
@@ -76,6 +140,23 @@ fn Declaration.title(self) -> Text {
 }
 
 fn Setup.add(edit self, declaration: Declaration) {
+  claim @volume == old @volume and @nutrients == old @nutrients and @start == old @start
+  claim succeeds == is_tracked(declaration, @nutrients)
+  claim if is_consistent(old self) { is_consistent(self) }
+  claim if succeeds and declaration is :fertilizer(_, _, _) | :water(_, _) {
+    has(self, declaration)
+  }
+
+  claim every name: Text {
+    (declaration is :fertilizer(given, _, _) and given == name)
+      or @fertilizers.get(name) == (old @fertilizers).get(name)
+  }
+
+  claim every name: Text {
+    (declaration is :water(given, _) and given == name)
+      or @waters.get(name) == (old @waters).get(name)
+  }
+
   match declaration {
     :volume(_) | :start(_) => {}  // bare_tank has taken these.
     :fertilizer(name, dose_unit, contents) => {
@@ -163,4 +244,113 @@ fn parse_contents(text: Str, units: [Unit]) -> Map<Text, Quantity> {
   }
 
   contents
+}
+
+// Everything that the entries declare is in the setup, and nothing else is.
+spec fn is_made_of(setup: Setup, entries: [Entry]) -> Bool {
+  is_consistent(setup)
+    and has_only(setup, entries)
+    and every entry in entries { has(setup, entry.declaration) }
+    and has_basics(entries)
+}
+
+spec fn has_basics(entries: [Entry]) -> Bool {
+  any entry in entries { entry.declaration is :volume(_) }
+    and any entry in entries { entry.declaration is :start(_) }
+}
+
+// The entry repeats an earlier one, or lists a nutrient that the start line doesn't.
+spec fn clashes(entries: [Entry], at: Int) -> Bool {
+  0 <= at < entries.size
+    and (any earlier in 0..at {
+      have_same_subject(entries[earlier].declaration, entries[at].declaration)
+    }
+      or entries.first_where(entry => entry.declaration is :start(_)) is some(first)
+        and first.declaration is :start(levels)
+        and not is_tracked(entries[at].declaration, levels.keys()))
+}
+
+// Of the first `count` entries, just those that clash are reported, each under its own number.
+spec fn are_clashes(problems: [Problem], entries: [Entry], count: Int) -> Bool {
+  count <= entries.size
+    and every at in 0..count {
+      if clashes(entries, at) {
+        any problem in problems { problem.line_number == entries[at].line_number }
+      }
+    }
+    and every problem in problems {
+      any at in 0..count {
+        clashes(entries, at) and problem.line_number == entries[at].line_number
+      }
+    }
+}
+
+spec fn have_same_subject(a: Declaration, b: Declaration) -> Bool {
+  match a {
+    :volume(_) => b is :volume(_)
+    :start(_) => b is :start(_)
+    :fertilizer(name, _, _) => b is :fertilizer(other, _, _) and other == name
+    :water(name, _) => b is :water(other, _) and other == name
+  }
+}
+
+spec fn is_tracked(declaration: Declaration, nutrients: [Text]) -> Bool {
+  match declaration {
+    :volume(_) | :start(_) => true
+    :fertilizer(_, _, contents) => every name, _ in contents { nutrients.has(name) }
+    :water(_, contents) => every name, _ in contents { nutrients.has(name) }
+  }
+}
+
+proof fn titles_tell_subjects_apart(a: Declaration, b: Declaration) {
+  claim (a.title() == b.title()) == have_same_subject(a, b)
+}
+
+// Each list has one item for each nutrient.
+pub spec fn is_consistent(setup: Setup) -> Bool {
+  setup.start.size == setup.nutrients.size
+    and every _, fertilizer in setup.fertilizers {
+      fertilizer.strengths.size == setup.nutrients.size
+    }
+    and every _, water in setup.waters { water.size == setup.nutrients.size }
+}
+
+spec fn has(setup: Setup, declaration: Declaration) -> Bool {
+  match declaration {
+    :volume(liters) => setup.volume == liters
+    :start(levels) => setup.nutrients == levels.keys() and setup.start == levels.values()
+    :fertilizer(name, dose_unit, contents) => setup.fertilizers.get(name) is some(fertilizer)
+      and fertilizer.dose_unit == dose_unit
+      and are_strengths(fertilizer.strengths, setup.nutrients, contents)
+    :water(name, contents) =>
+      setup.waters.get(name) is some(water) and are_levels(water, setup.nutrients, contents)
+  }
+}
+
+spec fn has_only(setup: Setup, entries: [Entry]) -> Bool {
+  every name, _ in setup.fertilizers {
+    any entry in entries {
+      entry.declaration is :fertilizer(given, _, _) and given == name
+    }
+  }
+    and every name, _ in setup.waters {
+      any entry in entries { entry.declaration is :water(given, _) and given == name }
+    }
+}
+
+// No listed nutrient is left out, each is in its own column, and the other columns are 0.
+spec fn are_strengths(
+  strengths: [Strength],
+  nutrients: [Text],
+  contents: Map<Text, Strength>,
+) -> Bool {
+  strengths.size == nutrients.size
+    and every name, _ in contents { nutrients.has(name) }
+    and every i, nutrient in nutrients { strengths[i] == (contents.get(nutrient) else 0) }
+}
+
+spec fn are_levels(levels: [Level], nutrients: [Text], contents: Map<Text, Level>) -> Bool {
+  levels.size == nutrients.size
+    and every name, _ in contents { nutrients.has(name) }
+    and every i, nutrient in nutrients { levels[i] == (contents.get(nutrient) else 0) }
 }
