@@ -90,12 +90,14 @@ fn shown(found: Str) -> Text {
 }
 
 const written_in_numbers = ascii_set("+-0123456789.,")
+const spaces = ascii_set(" \t\n\r\u{c}")
 
 // `text` begins with exactly this number, not rounded, and then with this unit as a word.
 pub spec fn starts_with(text: Str, number: Number, unit: Unit) -> Bool {
   end = text.bytes.skip(0, written_in_numbers)
-  end > 0
-    and Number.read(text[..end]) == number
+  0 < end <= Size.max_items()
+    and text.bytes[..end].utf8() is some(digits)
+    and Number.read(digits) == number
     and unit.symbol.equals_no_case_ascii(after_number(text).cut(' ').0)
 }
 
@@ -105,7 +107,7 @@ pub spec fn spells(text: Str, number: Number, unit: Unit) -> Bool {
 }
 
 spec fn after_number(text: Str) -> Str {
-  text[text.bytes.skip(0, written_in_numbers)..].trim_start()
+  text[text.bytes.skip(0, written_in_numbers)..].trim_start_chars(spaces)
 }
 
 pub spec fn after_unit(text: Str) -> Str { after_number(text).cut(' ').1 else "" }

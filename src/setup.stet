@@ -30,6 +30,8 @@ type Declaration =
 // Lines are compared with each other only once all can be read. Otherwise one slip in the start
 // line would be blamed on every fertilizer too.
 pub fn read(input: [u8]) -> Setup {
+  claim if succeeds { describes(input, result) and is_consistent(result) }
+
   entries = source.parse_all(source.lines(input), (line_number, text) => Entry {
     line_number,
     declaration: parse_declaration(text),
@@ -180,6 +182,8 @@ fn check_tracked(names: [Text], nutrients: [Text]) {
 }
 
 fn parse_declaration(text: Str) -> Declaration {
+  claim if succeeds { declares(text, result) }
+
   (head, some(after_colon)) = text.cut(':') else fail not_a_declaration()
   body = after_colon.trim()
   match head.trim().cut(' ') {
@@ -201,8 +205,17 @@ fn parse_volume(text: Str) -> Liters {
 }
 
 fn parse_levels(text: Str) -> Map<Text, Level> {
+  claim if succeeds { lists_levels(text, result) }
+
   var levels = Map<Text, Level>()
-  for nutrient, given in parse_contents(text, [:mg_per_liter, :ppm]) {
+  contents = parse_contents(text, [:mg_per_liter, :ppm])
+  for nutrient, given in contents {
+    invariant every name, level in levels {
+      contents.get(name) is some(written) and level.units == written.number.units * 1000
+    }
+
+    invariant every name, _ in contents { _rest.has(name) or levels.has(name) }
+
     levels[nutrient] =
       to_level(given) else fail given.impossible("a level is from 0 to 1000000 {given.unit.symbol}")
   }
@@ -211,10 +224,19 @@ fn parse_levels(text: Str) -> Map<Text, Level> {
 }
 
 fn to_level(given: Quantity) -> Level? {
+  claim (result is not none) == (0 <= given.number <= 1_000_000)
+  claim if result is some(level) { level.units == given.number.units * 1000 }
+
   Level.of(try MgPerLiter.from_decimal(given.number, :ceiling))
 }
 
 fn parse_fertilizer(name: Str, text: Str) -> Declaration {
+  claim if succeeds {
+    result is :fertilizer(given, dose_unit, strengths)
+      and given == name
+      and lists_strengths(text, dose_unit, strengths)
+  }
+
   contents = parse_contents(text, [:mg_per_milliliter, :mg_per_gram])
   is_liquid = contents.any((_, given) => given.unit is :mg_per_milliliter)
   if is_liquid and contents.any((_, given) => given.unit is :mg_per_gram) {
@@ -223,6 +245,12 @@ fn parse_fertilizer(name: Str, text: Str) -> Declaration {
 
   var strengths = Map<Text, Strength>()
   for nutrient, given in contents {
+    invariant every key, strength in strengths {
+      contents.get(key) is some(written) and strength == written.number
+    }
+
+    invariant every key, _ in contents { _rest.has(key) or strengths.has(key) }
+
     strengths[nutrient] = Strength.of(given.number) else fail given.impossible(
       "a fertilizer has from 0 to 1000 {given.unit.symbol} of a nutrient"
     )
@@ -233,6 +261,18 @@ fn parse_fertilizer(name: Str, text: Str) -> Declaration {
 
 // Reads a list such as "NO3 10 mg/L, PO4 1 mg/L".
 fn parse_contents(text: Str, units: [Unit]) -> Map<Text, Quantity> {
+  claim if succeeds {
+    every item in text.split(',') {
+      result.get(nutrient_of(item)) is some(given)
+        and units.has(given.unit)
+        and quantity.spells(amount_of(item), given.number, given.unit)
+    }
+  }
+
+  claim if succeeds {
+    every nutrient, _ in result { is_listed(text, nutrient) }
+  }
+
   var contents = Map<Text, Quantity>()
   for item in text.split(',') {
     (nutrient, some(amount)) = item.trim().cut(' ') else fail Mistake {
@@ -245,6 +285,66 @@ fn parse_contents(text: Str, units: [Unit]) -> Map<Text, Quantity> {
 
   contents
 }
+
+// The setup is made of what the file's lines declare, with no line left out.
+pub spec fn describes(input: [u8], setup: Setup) -> Bool {
+  lines = source.lines(input)
+  any entries: List<Entry> {
+    is_made_of(setup, entries) and entries.size == lines.size and every i, line in lines {
+      entries[i].line_number == line.number
+        and line.words() is some(text)
+        and declares(text, entries[i].declaration)
+    }
+  }
+}
+
+// What a line of the tank file means: a keyword, perhaps a name, a colon and then the amounts.
+spec fn declares(text: Str, declaration: Declaration) -> Bool {
+  opaque
+
+  (head, some(after_colon)) = text.cut(':') else return false
+  (keyword, name) = head.trim().cut(' ')
+  body = after_colon.trim()
+  match declaration {
+    :volume(liters) =>
+      keyword == "volume" and name is none and quantity.spells(body, liters, :liters)
+    :start(levels) => keyword == "start" and name is none and lists_levels(body, levels)
+    :fertilizer(declared, dose_unit, strengths) => keyword == "fertilizer"
+      and name is some(written)
+      and declared == written
+      and lists_strengths(body, dose_unit, strengths)
+    :water(declared, levels) => keyword == "water"
+      and name is some(written)
+      and declared == written
+      and if body == "pure" { levels.is_empty() } else { lists_levels(body, levels) }
+  }
+}
+
+// A level has three more places than a written number, and a ppm is a mg/L.
+spec fn lists_levels(text: Str, levels: Map<Text, Level>) -> Bool {
+  every nutrient, _ in levels { is_listed(text, nutrient) } and every item in text.split(',') {
+    levels.get(nutrient_of(item)) is some(level) and any number: tank.Number {
+      level.units == number.units * 1000
+        and (quantity.spells(amount_of(item), number, :mg_per_liter)
+          or quantity.spells(amount_of(item), number, :ppm))
+    }
+  }
+}
+
+spec fn lists_strengths(text: Str, dose_unit: DoseUnit, strengths: Map<Text, Strength>) -> Bool {
+  unit: Unit = if dose_unit is :milliliters { :mg_per_milliliter } else { :mg_per_gram }
+  every nutrient, _ in strengths { is_listed(text, nutrient) } and every item in text.split(',') {
+    strengths.get(nutrient_of(item)) is some(strength)
+      and quantity.spells(amount_of(item), strength, unit)
+  }
+}
+
+spec fn is_listed(text: Str, nutrient: Str) -> Bool {
+  any item in text.split(',') { nutrient_of(item) == nutrient }
+}
+
+spec fn nutrient_of(item: Str) -> Str { item.trim().cut(' ').0 }
+spec fn amount_of(item: Str) -> Str { item.trim().cut(' ').1 else "" }
 
 // Everything that the entries declare is in the setup, and nothing else is.
 spec fn is_made_of(setup: Setup, entries: [Entry]) -> Bool {
