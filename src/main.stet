@@ -37,6 +37,41 @@ Options is cli.Cli { tank as "TANK", log as "LOG" }
 data BadFile { name: Text, problems: List<Problem> }
 
 fn estimate(options: Options) -> Text {
+  // The report is made from the whole of both files, and from nothing else.
+  claim before report.render(aquarium, _) {
+    any io.read(tank_path, _) returned tank {
+      tank_path == options.tank.path() and setup.describes(tank, aquarium)
+    }
+  }
+
+  claim before report.render(aquarium, history) {
+    any io.read(log_path, _) returned log {
+      log_path == options.log.path() and any logged: List<replay.Event> {
+        events.are_events_of(log, aquarium, logged)
+          and replay.is_history_of(history, logged, aquarium.start, aquarium.volume)
+      }
+    }
+  }
+
+  claim if succeeds { last report.render returned text and text == result }
+
+  // It refuses the files only for a mistake that was found, and passes on every one.
+  claim if fails BadFile(file) {
+    any setup.read(_) failed source.Rejected(e) {
+      file.name == "{options.tank.path()}" and file.problems == e.problems
+    }
+      or any events.read(_, _) failed source.Rejected(e) {
+        file.name == "{options.log.path()}" and file.problems == e.problems
+      }
+      or any replay.replay(_, _, _) failed replay.LevelTooHigh(e) {
+        file.name == "{options.log.path()}"
+          and file.problems.size == 1
+          and file.problems[0].line_number == e.dose.line_number
+      }
+  }
+
+  claim if fails io.Error(_) { io.read failed _ }
+
   tank_name = "{options.tank.path()}"
   log_name = "{options.log.path()}"
   aquarium = setup.read(io.read(options.tank.path())) catch source.Rejected(e) {
@@ -66,6 +101,14 @@ fn print_problems(file: BadFile) {
 }
 
 fn main() -> u8 {
+  claim never uses files except [files.read]
+  claim before io.with_stdout(_) { estimate returned _ }
+  claim if estimate failed _ { result != 0 and io.printed() == "".bytes }
+  claim if estimate failed BadFile(_) { result == 1 }
+  claim every estimate(_) returned text {
+    if result == 0 { io.printed() == text.bytes }
+  }
+
   options = cli.read<Options>("aquadose") catch e { return cli.report(e) }
   text = estimate(options) catch e {
     return match e {

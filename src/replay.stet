@@ -20,12 +20,13 @@ fn in_replay_order(events: [Event]) -> List<Event> {
 
 pub fn replay(events: [Event], start: [Level], volume: Liters) -> History {
   require events.all(event => event.action.fits(start.size))
+  proved require is_as_written(events), every event in events { event.action.fits(start.size) }
 
   claim if succeeds {
     is_permutation(result.events, events) and is_in_order(result.events)
   }
 
-  claim if succeeds and is_as_written(events) { keeps_written_ties(result.events) }
+  claim if succeeds { keeps_written_ties(result.events) }
 
   claim if succeeds {
     result.levels.size == result.events.size
@@ -49,6 +50,20 @@ pub fn replay(events: [Event], start: [Level], volume: Liters) -> History {
   }
 
   History { events: ordered, levels }
+}
+
+// All that `replay` promises of a history, for events in their written order.
+pub spec fn is_history_of(
+  history: History,
+  events: [Event],
+  start: [Level],
+  volume: Liters,
+) -> Bool {
+  is_permutation(history.events, events)
+    and is_in_order(history.events)
+    and keeps_written_ties(history.events)
+    and history.levels.size == history.events.size
+    and is_chain(history.events, start, history.levels, volume)
 }
 
 // Time never runs backward, and no dose is washed out by a water change with the same timestamp.

@@ -305,7 +305,7 @@ spec fn declares(text: Str, declaration: Declaration) -> Bool {
   (head, some(after_colon)) = text.cut(':') else return false
   (keyword, name) = head.trim().cut(' ')
   body = after_colon.trim()
-  match declaration {
+  body.size <= Size.max_items() and match declaration {
     :volume(liters) =>
       keyword == "volume" and name is none and quantity.spells(body, liters, :liters)
     :start(levels) => keyword == "start" and name is none and lists_levels(body, levels)
