@@ -10,6 +10,23 @@ import ./tank { Level }
 type ShownLevel = Decimal(3)
 
 pub fn render(aquarium: Setup, history: History) -> Text {
+  proved require history.levels.size == history.events.size
+
+  claim before unicode.format_table(rows, _) { shows_history(rows, aquarium, history) }
+  claim any unicode.format_table(_, _) returned formatted { result.ends_with(formatted) }
+
+  var alignments: List<Align> = [:left, :right, :left]
+  alignments.grow_by(aquarium.nutrients.size, :right)
+  volume = Quantity { number: aquarium.volume, unit: :liters }
+  "Estimated mg/L at full volume ({volume}), ignoring what plants absorb\n\n"
+    + unicode.format_table(table_rows(aquarium, history), alignments)
+}
+
+fn table_rows(aquarium: Setup, history: History) -> List<List<Text>> {
+  proved require history.levels.size == history.events.size
+
+  claim shows_history(result, aquarium, history)
+
   var rows = List<List<Text>>()
   rows.push(row("Time", "Line", "Event", aquarium.nutrients))
   rows.push(row("", "", "start", aquarium.start.map(level_text)))
@@ -18,11 +35,7 @@ pub fn render(aquarium: Setup, history: History) -> Text {
     rows.push(row(timestamp_text(event.time), "{event.line_number}", event.description, levels))
   }
 
-  var alignments: List<Align> = [:left, :right, :left]
-  alignments.grow_by(aquarium.nutrients.size, :right)
-  volume = Quantity { number: aquarium.volume, unit: :liters }
-  "Estimated mg/L at full volume ({volume}), ignoring what plants absorb\n\n"
-    + unicode.format_table(rows, alignments)
+  rows
 }
 
 fn row(when: Str, line: Str, event: Str, nutrients: [Text]) -> List<Text> {
@@ -32,6 +45,8 @@ fn row(when: Str, line: Str, event: Str, nutrients: [Text]) -> List<Text> {
 }
 
 fn level_text(level: Level) -> Text {
+  claim is_shown_as(level, result)
+
   shown = ShownLevel.from_decimal(level, :half_up) else panic("a level fits with fewer places")
   shown.text()
 }
@@ -39,4 +54,27 @@ fn level_text(level: Level) -> Text {
 fn timestamp_text(moment: Moment) -> Text {
   clock = time.time_of_day(moment)
   "{time.date(moment)} {clock.hour.zero_pad(2)}:{clock.minute.zero_pad(2)}"
+}
+
+// Below the headings and the starting levels, each event has one row, with the levels after it.
+spec fn shows_history(rows: [List<Text>], aquarium: Setup, history: History) -> Bool {
+  rows.size == history.events.size + 2
+    and history.levels.size == history.events.size
+    and rows[0].size >= 3
+    and rows[0][3..] == aquarium.nutrients
+    and shows_levels(rows[1], aquarium.start)
+    and every i, event in history.events {
+      shows_levels(rows[i + 2], history.levels[i])
+        and rows[i + 2][1] == "{event.line_number}"
+        and rows[i + 2][2] == event.description
+    }
+}
+
+spec fn shows_levels(cells: [Text], levels: [Level]) -> Bool {
+  cells.size == levels.size + 3 and every i, level in levels { is_shown_as(level, cells[i + 3]) }
+}
+
+// The text is the nearest thousandth, and a half goes up.
+spec fn is_shown_as(level: Level, text: Str) -> Bool {
+  text == ShownLevel.units((level.units + 500_000) / 1_000_000).text()
 }
