@@ -1,4 +1,5 @@
 // These tests run the real main on a simulated machine.
+import system { FakeDisk, FakeEnv, FakeLog, FakeStdout }
 import server/scenarios { CommandResult, run_command }
 
 const example_tank: [u8] = embed "../examples/tank.txt"
@@ -79,4 +80,16 @@ test "a missing file or operand exits with 2" with scenarios {
       == CommandResult { exit_code: 2, stderr: "aquadose: \"log\": no such file or folder\n" }
     expect run_command("tank").exit_code == 2
   })
+}
+
+test "a report that can't be written exits with 3"
+    with Fs, Disk, FileInfo, FileControl = FakeDisk.new(),
+      Env = FakeEnv { arguments: ["tank", "log"], trusts_arguments: true },
+      Log = FakeLog {},
+      Stdout, Console = FakeStdout { lost: true } {
+  Fs.files["tank"] = example_tank
+  Fs.files["log"] = example_log
+  expect main() == 3
+  expect Log.lines
+    == [`aquadose: the report is incomplete: "standard output": the system reported an error`]
 }
