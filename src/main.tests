@@ -73,6 +73,13 @@ test "a mistake in the tank file is reported under that file's name" with scenar
   ]))
 }
 
+test "the log isn't checked until the tank file is right" with scenarios {
+  expect_run("volume: 1 L\nstart: K 1 ppm\nwater a: N 1 ppm\nvolume: 2 L", "nonsense", refused([
+    `tank:3: unknown nutrient "N" (the start line has K)`,
+    "tank:4: the volume is given twice",
+  ]))
+}
+
 test "a missing file or operand exits with 2" with scenarios {
   scenarios.run(main, autostart: false, () => {
     scenarios.write_file("tank", example_tank)
