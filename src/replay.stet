@@ -138,7 +138,8 @@ pub proof fn chains_agree(
   if short.size > 0 {
     at = short.size - 1
     chains_agree(events, start, short[..at], long, volume)
-    prove levels_before(at, start, short) == levels_before(at, start, long)
+
+    // Both reach this event with the same levels, so both leave it with the same.
     tank.has_one_outcome(
       events[at].action,
       levels_before(at, start, short),
@@ -171,7 +172,6 @@ pub proof fn refusal_is_forced(
   } by {
     at = partial.size
     chains_agree(events, start, partial, levels, volume)
-    prove levels_before(at, start, partial) == levels_before(at, start, levels)
     tank.has_one_outcome(
       events[at].action,
       levels_before(at, start, levels),

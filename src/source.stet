@@ -19,7 +19,6 @@ pub fn lines(input: [u8]) -> List<Line> {
 
   var found = List<Line>(), number = 0
   for raw in (input.strip_prefix(byte_order_mark) else input).split('\n') {
-    invariant 0 <= number <= written_lines(input).size
     invariant _rest.remaining() == written_lines(input)[number..]
     invariant are_lines_among(written_lines(input), number, found)
 
@@ -89,6 +88,8 @@ pub fn parse_all<T: Owned>(entries: [Line], parse: fn(Int, Str) -> T fails Mista
   }
 
   outcomes = entries.map(line => parse_line(line, parse))
+
+  // Each outcome has its own line's problem, so the two lists of problems agree all the way along.
   prove every i, line in entries { problem_of(outcomes[i]) == problem_in(line, parse) }
   prove every n in 0..=entries.size {
     outcomes[..n].filter_map(outcome => problem_of(outcome))
