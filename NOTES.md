@@ -28,10 +28,11 @@
   required, since a guess could put a dose on the wrong side of a water change.
 - Among events with the same timestamp, the changes come first in their written order, and then the
   doses and top-ups in theirs. Two identical lines are two events.
-- A number has a decimal point and at most six places. Commas and exponents are refused.
+- A number may have a decimal point, with nothing but zeros after six places. Commas and exponents
+  are refused.
 - Names have to match exactly, including their case, and can have spaces. A unit's case is free.
 - A nutrient that isn't on the `start` line is a mistake, and so is anything that the tank file
   gives twice.
 - The log is checked only once the tank file has no mistakes.
-- Both files are UTF-8, and their lines end with LF or CR LF.
+- Both files are UTF-8, apart from their comments, and their lines end with LF or CR LF.
 - Levels are shown to three places, with a half going up.

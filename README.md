@@ -66,21 +66,46 @@ no levels are shown:
     aquadose: no levels are shown, since they could be wrong
 
 The exit code is 1 for such a mistake, 2 for a wrong command line or a file that can't be opened,
-and 3 if the report couldn't be written.
+and 3 if the report couldn't be written. If its reader stops early, as `head` does, the command ends
+quietly with 141.
 
 ## What's proved, and what's tested
 
-Proved, for the events and numbers that were read from the files:
+Proved about reading the files:
+- Only blank lines and comments are skipped. Every other line is read once, under its own number.
+- If the tank file is accepted, the volume, the starting levels and each fertilizer and water are
+  what its lines say. Each amount goes to its own nutrient, and one that isn't listed is 0.
+- Each line of the log becomes one event, with that line's time and amount, and the contents of the
+  fertilizer or water that it names.
+- The lines of the log that are refused are just those that can't be read, have an unknown name or
+  the wrong unit, or have an amount that isn't above 0 or is more than the whole tank. Each is
+  refused under its own number.
+
+Proved about the replay:
 - A dose adds its nutrient mass, and never lowers a level. A water change swaps just its share, and
   leaves each level between the old water's and the new. Each result is exact, or rounded up by less
   than 0.000000001 mg/L.
 - A top-up leaves every level as it was.
-- A replay that finishes has applied each event once, in time order, and no dose before a water
-  change with the same timestamp.
-- The checks on a dose, a change or a top-up accept just the amounts that are above 0 and no more
-  than the whole tank.
+- Each event is applied once, in time order. At one timestamp the water changes come first, in their
+  written order, and then the doses and top-ups in theirs.
+- The replay stops at the first dose that takes a level above 1,000,000 mg/L, and at nothing else.
 
-Only tested: reading the two files, which includes finding their lines, looking up names and passing
-each amount to its check; the messages and their line numbers; and rounding and printing the table.
-The whole command is also compared with a separate model on generated logs, and run on a log of
-300,000 events.
+Proved about the whole command:
+- The table is made from that replay, of those two files. It has a row for each event, with its line
+  number, its words and the levels after it, rounded to three places with a half going up.
+- If a mistake is found, nothing is printed on standard output and the exit code is 1. Otherwise, an
+  exit code of 0 means that the whole report was printed.
+
+The proofs stop here, and the rest is only tested:
+- That a valid tank file is accepted, and which lines of a bad one are reported. The check for
+  repeats and unknown nutrients is proved, but only once the lines have been read.
+- The command line, the wording of the messages and printing them, and exit codes 2, 3 and 141.
+- How each unit is spelled, the report's title and timestamps, and lining up its columns.
+
+The claims use Stet's own library to say what a written number, date or time means. They're about
+runs that finish, so they don't rule out a crash or running out of memory. A few overflows and
+indexes are checked as the program runs, as are two assumptions in the arithmetic, and any of these
+would stop it before it showed a level.
+
+The whole command is also compared with a separate model on generated tanks and logs, and run on a
+log of 300,000 events and on a full disk.
