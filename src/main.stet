@@ -102,6 +102,11 @@ fn print_problems(file: BadFile) {
 
 fn main() -> u8 {
   claim never uses files except [files.read]
+  claim cli.read<Options> failed _ or estimate called
+  claim before estimate(options) {
+    any cli.read<Options>(_, _, _, _, _) returned given { identical(given, options) }
+  }
+
   claim before io.with_stdout(_) { estimate returned _ }
   claim if estimate failed _ { result != 0 and io.printed() == "".bytes }
   claim if estimate failed BadFile(_) { result == 1 }
