@@ -120,6 +120,7 @@ fn gather<T: Owned>(take outcomes: List<Outcome<T>>) -> List<T> {
   }
 
   var parsed = List<T>(), problems = List<Problem>()
+  parsed.reserve(outcomes.size)
   for outcome in take outcomes {
     match take outcome {
       :parsed(item) => parsed.push(item)
