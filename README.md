@@ -93,8 +93,8 @@ Proved about the replay:
 Proved about the whole command:
 - The table is made from that replay, of those two files. It has a row for each event, with its line
   number, its words and the levels after it, rounded to three places with a half going up.
-- If a mistake is found, nothing is printed on standard output and the exit code is 1. Otherwise, an
-  exit code of 0 means that the whole report was printed.
+- If a mistake is found, nothing is printed on standard output and the exit code is 1. Apart from
+  `--help`, an exit code of 0 means that the whole report was printed.
 
 The proofs stop here, and the rest is only tested:
 - That a valid tank file is accepted, and which lines of a bad one are reported. The check for
