@@ -58,6 +58,21 @@ test "every bad line of the log is reported, and no levels are shown" with scena
   ]))
 }
 
+// A failed write can leave a stretch of a file as zeros, or on a memory card as 0xff.
+test "damage that begins in a comment is reported, since it may have replaced lines"
+    with scenarios {
+  (fill, problem) =
+    each((u8(0), "the line has a control character in it"), (u8(0xff), "the line isn't UTF-8 text"))
+
+  damage = List.filled(512, fill)
+  dose = "2027-01-04 09:00 dose 1.5 g KNO3"
+  log = concat(["{dose}\n{dose}  # fed th", damage, " KNO3\n{dose}\n"])
+  expect_run(example_tank, log, refused(["log:2: {problem}"]))
+
+  tank = concat(["volume: 120 L\nstart: K 5 mg/L\n# from the la", damage, " mg/g\n"])
+  expect_run(tank, "", refused(["tank:3: {problem}"]))
+}
+
 test "a dose that makes a level impossible is reported" with scenarios {
   expect_run(
     example_tank,
