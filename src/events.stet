@@ -12,6 +12,9 @@ pub fn read(input: [u8], aquarium: Setup) -> List<Event> {
     are_events_of(input, aquarium, result) and replay.is_as_written(result)
   }
 
+  // Damage may have replaced a dose, so a log with any is never accepted.
+  claim if succeeds { source.is_all_text(input) }
+
   // Exactly the lines that record no event are reported.
   claim if fails source.Rejected(e) { are_problems_of(input, aquarium, e.problems) }
 

@@ -53,6 +53,11 @@ fn estimate(options: Options) -> Text {
     }
   }
 
+  // There's no report if any part of either file is damaged.
+  claim before report.render(_, _) {
+    every io.read(_, _) returned contents { source.is_all_text(contents) }
+  }
+
   claim if succeeds { last report.render returned text and text == result }
 
   // It refuses the files only for a mistake that was found, and passes on every one.

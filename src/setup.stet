@@ -33,6 +33,7 @@ type Declaration =
 // line would be blamed on every fertilizer too.
 pub fn read(input: [u8]) -> Setup {
   claim if succeeds { describes(input, result) and is_consistent(result) }
+  claim if succeeds { source.is_all_text(input) }
 
   entries = source.parse_all(source.lines(input), (line_number, text) => Entry {
     line_number,
