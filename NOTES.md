@@ -34,5 +34,7 @@
 - A nutrient that isn't on the `start` line is a mistake, and so is anything that the tank file
   gives twice.
 - The log is checked only once the tank file has no mistakes.
-- Both files are UTF-8, apart from their comments, and their lines end with LF or CR LF.
+- Both files are UTF-8, and their lines end with LF or CR LF. A line with an ASCII control code
+  other than a tab is a mistake. All of that goes for comments too, since damage that begins in one
+  may have replaced the lines after it.
 - Levels are shown to three places, with a half going up.

@@ -73,6 +73,8 @@ quietly with 141.
 
 Proved about reading the files:
 - Only blank lines and comments are skipped. Every other line is read once, under its own number.
+- A file is refused if any of it isn't UTF-8 or has zero bytes, even in a comment. Damage that
+  leaves readable lines, as when a file is cut short between two of them, can't be seen.
 - If the tank file is accepted, the volume, the starting levels and each fertilizer and water are
   what its lines say. Each amount goes to its own nutrient, and one that isn't listed is 0.
 - Each line of the log becomes one event, with that line's time and amount, and the contents of the
@@ -104,7 +106,7 @@ The proofs stop here, and the rest is only tested:
 
 The claims use Stet's own library to say what a written number, date or time means. They're about
 runs that finish, so they don't rule out a crash or running out of memory. A few overflows and
-indexes are checked as the program runs, as are two assumptions in the arithmetic, and any of these
+indexes are checked as the program runs, as are a few assumptions in the code, and any of these
 would stop it before it showed a level.
 
 The whole command is also compared with a separate model on generated tanks and logs, and run on a

@@ -34,8 +34,8 @@ pub fn lines(input: [u8]) -> List<Line> {
 fn without_comment(line: [u8]) -> [u8] {
   claim result == content(line)
 
-  // This line will be refused, and a comment mustn't swallow what looks like the next one.
-  if has_stray_break(line) { return line }
+  // This line will be refused. A comment mustn't swallow damage, or what looks like the next line.
+  if flaw_in(line) is not none { return line }
   if line.starts_with("#") { return line[..0] }
 
   for at in 1..line.size {
@@ -44,6 +44,19 @@ fn without_comment(line: [u8]) -> [u8] {
   }
 
   line
+}
+
+// Says why the line isn't plain text, or returns none if it is.
+fn flaw_in(line: [u8]) -> Text? {
+  claim (result is none) == is_plain_text(line)
+
+  if line.utf8() is none { return "the line isn't UTF-8 text" }
+  if has_stray_break(line) { return "lines have to end with LF or CR LF" }
+  if line.any(byte => byte < ' ' and byte != '\t') {
+    return "the line has a control character in it"
+  }
+
+  none
 }
 
 // An editor may show what follows any of these as another line.
@@ -57,15 +70,8 @@ fn has_stray_break(line: [u8]) -> Bool {
 fn Line.text(self) -> Text {
   claim if @words() is some(words) { succeeds and result == words } else { fails }
 
-  text = @bytes.utf8() else fail Mistake { message: "the line isn't UTF-8 text" }
-  if has_stray_break(@bytes) {
-    fail Mistake { message: "lines have to end with LF or CR LF" }
-  }
-
-  if @bytes.any(byte => byte < ' ' and byte != '\t') {
-    fail Mistake { message: "the line has a control character in it" }
-  }
-
+  if flaw_in(@bytes) is some(message) { fail Mistake { message } }
+  text = @bytes.utf8() else panic("a line with no flaw is UTF-8")
   text.words().list().join(" ")
 }
 
@@ -152,9 +158,9 @@ spec fn is_comment_mark(line: [u8], at: Int) -> Bool {
     and (at == 0 or (line[at - 1].is_space() and (at == line.size - 1 or line[at + 1].is_space())))
 }
 
-// What comes before a line's comment.
+// What comes before a line's comment. Only plain text can have one.
 spec fn content(line: [u8]) -> [u8] {
-  if looks_like_two_lines(line) { return line }
+  if not is_plain_text(line) { return line }
   line[..range_list(0, line.size).find_where(at => is_comment_mark(line, at)) else line.size]
 }
 

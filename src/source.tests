@@ -32,3 +32,8 @@ test "lines with another kind of ending can't hide in a comment" {
   expect rejected_lines("# January{end}dose{end}dose{end}") == [1]
   expect rejected_lines("dose # January{end}dose") == [1]
 }
+
+test "a comment may have any text, but has to be UTF-8" {
+  expect numbered("#\t25 °C\r\na # 硝酸 🐟\r\n") == ["2 a"]
+  expect rejected_lines(concat(["a\n# 25 ", [0xb0], "C\n"])) == [2]
+}
