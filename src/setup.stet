@@ -276,6 +276,9 @@ fn parse_contents(text: Str, units: [Unit]) -> Map<Text, Quantity> {
     every nutrient, _ in result { is_listed(text, nutrient) }
   }
 
+  // No nutrient is listed twice, even with the same amount.
+  claim if succeeds { result.size == text.split(',').count() }
+
   var contents = Map<Text, Quantity>()
   for item in text.split(',') {
     (nutrient, some(amount)) = item.trim().cut(' ') else fail Mistake {

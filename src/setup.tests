@@ -64,6 +64,7 @@ test "a misspelled nutrient is reported" {
 
 test "nothing can be given twice" {
   expect problems_in(basics + "water a: K 1 ppm, K 2 ppm") == ["3: K is listed twice"]
+  expect problems_in(basics + "water a: K 1 ppm, K 1 ppm") == ["3: K is listed twice"]
   expect problems_in(basics + basics)
     == ["3: the volume is given twice", "4: the start line is given twice"]
   expect problems_in(basics + "water a: pure\nfertilizer a: K 1 mg/g\n".repeat(2))
