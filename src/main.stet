@@ -119,6 +119,11 @@ fn main() -> u8 {
     if result == 0 { io.printed() == text.bytes }
   }
 
+  // A wrong command line never exits with 0.
+  claim every cli.read<Options>(_, _, _, _, _) failed e {
+    if result == 0 { e.reason is :help }
+  }
+
   options = cli.read<Options>("aquadose") catch e { return cli.report(e) }
   text = estimate(options) catch e {
     return match e {
