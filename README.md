@@ -73,8 +73,8 @@ quietly with 141.
 
 Proved about reading the files:
 - Only blank lines and comments are skipped. Every other line is read once, under its own number.
-- A file is refused if any of it isn't UTF-8 or has zero bytes, even in a comment. Damage that
-  leaves readable lines, as when a file is cut short between two of them, can't be seen.
+- A file is refused if any of it isn't plain UTF-8 text, even in a comment. Damage that leaves
+  readable lines, as when a file is cut short between two of them, can't be seen.
 - If the tank file is accepted, the volume, the starting levels and each fertilizer and water are
   what its lines say. Each amount goes to its own nutrient, and one that isn't listed is 0.
 - Each line of the log becomes one event, with that line's time and amount, and the contents of the

@@ -12,7 +12,7 @@ pub fn read(input: [u8], aquarium: Setup) -> List<Event> {
     are_events_of(input, aquarium, result) and replay.is_as_written(result)
   }
 
-  // Damage may have replaced a dose, so a log with any is never accepted.
+  // Anything but text may be damage that has replaced a dose.
   claim if succeeds { source.is_all_text(input) }
 
   // Exactly the lines that record no event are reported.

@@ -53,7 +53,7 @@ fn estimate(options: Options) -> Text {
     }
   }
 
-  // There's no report if any part of either file is damaged.
+  // There's no report if any part of either file isn't text.
   claim before report.render(_, _) {
     every io.read(_, _) returned contents { source.is_all_text(contents) }
   }

@@ -190,7 +190,7 @@ pub spec fn Line.words(self) -> Str? {
   if is_plain_text(@bytes) { @bytes.word_list().join(" ").utf8() } else { none }
 }
 
-// No part of the file is damaged, whether or not it's in a comment.
+// The whole file is plain text, including its comments.
 pub spec fn is_all_text(input: [u8]) -> Bool {
   every line in written_lines(input) { is_plain_text(line.trim()) }
 }
