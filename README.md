@@ -69,6 +69,18 @@ The exit code is 1 for such a mistake, 2 for a wrong command line or a file that
 and 3 if the report couldn't be written. If its reader stops early, as `head` does, the command ends
 quietly with 141.
 
+## Limits
+
+- A water change is taken to start and end at full volume. If the tank was low, the estimate can be
+  off either way.
+- A nutrient that's left off a water or a fertilizer counts as 0, so forgetting one makes the
+  estimate too low, with no warning.
+- A powder's nutrients may add up to more than 1000 mg/g, since you could track both N and NO3.
+- A line that's out of time order gets no warning, so a mistyped year moves its event.
+- A comment that holds an event gets no warning. If the log ends in a comment with no line ending,
+  an event that's added by `>>` becomes part of it.
+- A trace dose can show as 0.000, though it's counted toward later rows.
+
 ## What's proved, and what's tested
 
 Proved about reading the files:
