@@ -9,13 +9,22 @@ pub data History { events: List<Event>, levels: List<List<Level>> }
 
 pub data LevelTooHigh { dose: Event }
 
-// Water changes go first among events with the same timestamp. Other ties stay as they're written.
+// Among events with the same timestamp, tests go first and then water changes. Other ties stay as
+// they're written.
 fn in_replay_order(events: [Event]) -> List<Event> {
   claim is_permutation(result, events)
   claim is_in_order(result)
   claim if is_as_written(events) { keeps_written_ties(result) }
 
-  events.sorted_by(event => (event.time, if event.action is :change(_, _) { 0 } else { 1 }))
+  events.sorted_by(event => (event.time, rank(event.action)))
+}
+
+fn rank(action: Action) -> Int {
+  match action {
+    :test(_) => 0
+    :change(_, _) => 1
+    :dose(_, _) | :top_up => 2
+  }
 }
 
 pub fn replay(events: [Event], start: [Level], volume: Liters) -> History {
@@ -67,11 +76,15 @@ pub spec fn is_history_of(
 }
 
 // Time never runs backward, and no dose is washed out by a water change with the same timestamp.
+// Nor does a test wipe out a dose or a change that shares its timestamp.
 spec fn is_in_order(events: [Event]) -> Bool {
   every later in 0..events.size {
     every earlier in 0..later {
       events[earlier].time <= events[later].time
         and if events[earlier].action is :dose(_, _) and events[later].action is :change(_, _) {
+          events[earlier].time < events[later].time
+        }
+        and if events[earlier].action is :dose(_, _) | :change(_, _) and is_test(events[later]) {
           events[earlier].time < events[later].time
         }
     }
@@ -85,12 +98,14 @@ pub spec fn is_as_written(events: [Event]) -> Bool {
   }
 }
 
-// At one timestamp, the changes come first in their written order, and then the rest in theirs.
+// At one timestamp come the tests, then the changes and then the rest, each in their written order.
 spec fn keeps_written_ties(events: [Event]) -> Bool {
   every later in 0..events.size {
     every earlier in 0..later {
       if events[earlier].time == events[later].time {
-        if is_change(events[earlier]) == is_change(events[later]) {
+        if is_test(events[earlier]) != is_test(events[later]) {
+          is_test(events[earlier])
+        } else if is_change(events[earlier]) == is_change(events[later]) {
           events[earlier].line_number < events[later].line_number
         } else {
           is_change(events[earlier])
@@ -100,6 +115,7 @@ spec fn keeps_written_ties(events: [Event]) -> Bool {
   }
 }
 
+spec fn is_test(event: Event) -> Bool { event.action is :test(_) }
 spec fn is_change(event: Event) -> Bool { event.action is :change(_, _) }
 
 // Each set of levels is what its event makes of the one before.

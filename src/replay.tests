@@ -1,4 +1,4 @@
-import ./tank { Share }
+import ./tank { Reading, Share }
 
 // In 100 L, this adds 10 mg/L.
 const dose: Action = :dose(10, [100])
@@ -25,6 +25,23 @@ test "a change goes before a dose with the same timestamp, whichever is written 
 test "a dose a minute before a change is diluted by it, whichever is written first" {
   expect history_of([(0, dose), (1, half_change)]).levels == [[30], [15]]
   expect history_of([(1, half_change), (0, dose)]).levels == [[30], [15]]
+}
+
+fn reading(level: Level) -> Action { :test([Reading { column: 0, level }]) }
+
+test "a test goes before a change and a dose with the same timestamp, whichever is written first" {
+  expect history_of([(0, dose), (0, half_change), (0, reading(8))]).levels == [[8], [4], [14]]
+  expect history_of([(0, reading(8)), (0, dose), (0, half_change)]).levels == [[8], [4], [14]]
+}
+
+test "a test a minute after a dose replaces its level" {
+  expect history_of([(1, reading(8)), (0, dose)]).levels == [[30], [8]]
+}
+
+test "a dose is added to the reading, even if that takes it past the limit" {
+  expect history_of([(0, dose), (0, reading(1_000_000))]) fails LevelTooHigh {
+    dose: Event { line_number: 1, .. },
+  }
 }
 
 test "other ties stay as they're written" {

@@ -1,4 +1,4 @@
-// What a dose, a water change and a top-up do to the water.
+// What a dose, a water change, a top-up and a test do to the levels.
 //
 // A level is always the concentration at full volume. Where one has to be rounded, it's rounded up,
 // so that rounding can't make the tank look as if it had room for more.
@@ -21,11 +21,16 @@ pub type Level = MgPerLiter where 0 <= it <= 1_000_000
 // The fraction of the water that a change swaps, such as 30 of 120 L, or 25 of 100%.
 pub data Share { part: Number, whole: Number } where 0 < part <= whole
 
-// Each list has one item for each nutrient, in the same order as the levels.
+// What a test kit showed for one nutrient. The column is that nutrient's place among the levels.
+pub data Reading { column: Size, level: Level }
+
+// A test's readings are in their written order. Each other list has one item for each nutrient, in
+// the same order as the levels.
 pub type Action =
   | dose(amount: Amount, strengths: List<Strength>)
   | change(share: Share, new_water: List<Level>)
   | top_up
+  | test(readings: List<Reading>)
 
 // Returns none if the level would be impossibly high.
 fn dosed(level: Level, amount: Amount, strength: Strength, volume: Liters) -> Level? {
@@ -80,6 +85,11 @@ pub fn apply(action: Action, levels: [Level], volume: Liters) -> List<Level>? {
       List.filled_by(levels.size, i => mixed(levels[i], share, new_water[i]))
     // Evaporation left the nutrients behind, so pure water only restores the full volume.
     :top_up => copy levels
+    :test(readings) => {
+      var after = copy levels
+      for reading in readings { after[reading.column] = reading.level }
+      after
+    }
   }
 }
 
@@ -89,6 +99,10 @@ pub fn Action.fits(self, nutrient_count: Int) -> Bool {
     :dose(_, strengths) => strengths.size == nutrient_count
     :change(_, new_water) => new_water.size == nutrient_count
     :top_up => true
+    :test(readings) => every i, reading in readings {
+      reading.column < nutrient_count
+        and every earlier in 0..i { readings[earlier].column != reading.column }
+    }
   }
 }
 
@@ -125,6 +139,7 @@ spec fn has_one_for_each(action: Action, levels: [Level]) -> Bool {
     :dose(_, strengths) => strengths.size == levels.size
     :change(_, new_water) => new_water.size == levels.size
     :top_up => true
+    :test(readings) => every reading in readings { reading.column < levels.size }
   }
 }
 
@@ -138,7 +153,14 @@ pub spec fn follows(action: Action, before: [Level], after: [Level], volume: Lit
       is_mixed(before[i], after[i], share, new_water[i])
     }
     :top_up => after == before
+    :test(readings) => every reading in readings { after[reading.column] == reading.level }
+      and every i in 0..before.size { reads(action, i) or after[i] == before[i] }
   }
+}
+
+// The action is a test that lists this nutrient.
+pub spec fn reads(action: Action, column: Int) -> Bool {
+  action is :test(readings) and any reading in readings { reading.column == column }
 }
 
 // The action is a dose that would put more of some nutrient in the tank than 1,000,000 mg/L.

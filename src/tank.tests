@@ -19,6 +19,11 @@ test "a top-up changes nothing" (levels: List<Level>) {
   expect levels_after(:top_up, levels) == levels
 }
 
+test "a test sets just the levels that it lists, up or down" {
+  readings = [Reading { column: 2, level: 0 }, Reading { column: 0, level: 12 }]
+  expect levels_after(:test(readings), [10, 5, 1]) == [12, 5, 0]
+}
+
 test "rounding goes up" {
   expect levels_after(:dose(0.000001, [0.000001]), [0]) == [0.000000001]
   expect levels_after(:change(Share { part: 2, whole: 3 }, [0]), [1]) == [0.333333334]
