@@ -4,7 +4,7 @@ import ./quantity { Quantity }
 import ./replay { Event }
 import ./setup { Setup }
 import ./source { Mistake }
-import ./tank { Action, Amount, Liters, Share }
+import ./tank { Action, Amount, Liters, Reading, Share }
 
 // Returns the events in the order in which they're written.
 pub fn read(input: [u8], aquarium: Setup) -> List<Event> {
@@ -30,13 +30,20 @@ fn parse_event(line_number: Int, text: Str, aquarium: Setup) -> Event {
   claim if any event: Event { records(text, aquarium, event) } { succeeds }
 
   (date, after_date) = first_word(text)
-  (clock, description) = first_word(after_date)
+  (clock, words) = first_word(after_date)
   when = parse_timestamp(date, clock)
-  action = match first_word(description) {
+  action = match first_word(words) {
     ("dose", details) => parse_dose(details, aquarium)
     ("change", details) => parse_change(details, aquarium)
     ("top-up", details) => parse_top_up(details, aquarium.volume)
-    else => fail Mistake { message: "expected dose, change or top-up after the time" }
+    ("test", details) => :test(parse_readings(details, aquarium.nutrients))
+    else => fail Mistake { message: "expected test, dose, change or top-up after the time" }
+  }
+
+  description: Text = if action is :test(readings) {
+    describe_test(readings, aquarium.nutrients)
+  } else {
+    words
   }
 
   Event { time: when, line_number, description, action }
@@ -98,6 +105,26 @@ fn parse_top_up(details: Str, volume: Liters) -> Action {
 
   if not details.is_empty() { _ = share_of_tank(quantity.read(details, [:liters]), volume) }
   :top_up
+}
+
+fn parse_readings(details: Str, nutrients: [Text]) -> List<Reading> {
+  claim if succeeds { are_readings(details, nutrients, result) }
+  claim every readings: List<Reading> {
+    if are_readings(details, nutrients, readings) { succeeds }
+  }
+
+  var readings = List<Reading>()
+  for name, level in setup.parse_levels(details) {
+    column = nutrients.find(name) else fail setup.untracked(name, nutrients)
+    readings.push(Reading { column, level })
+  }
+
+  readings
+}
+
+// The amounts are left out, since the test's row shows them as its levels.
+fn describe_test(readings: [Reading], nutrients: [Text]) -> Text {
+  "test " + readings.map(reading => nutrients[reading.column]).join(", ")
 }
 
 // A liter of water is 1000 mL, and weighs 1000 g.
@@ -171,14 +198,17 @@ spec fn is_valid(line: source.Line, aquarium: Setup) -> Bool {
 spec fn records(text: Str, aquarium: Setup, event: Event) -> Bool {
   opaque
 
-  description = tail(tail(text))
-  details = tail(description)
+  words = tail(tail(text))
+  details = tail(words)
   timestamp(head(text), head(tail(text))) == event.time
-    and event.description == description
-    and match head(description) {
+    and (head(words) == "test" or event.description == words)
+    and match head(words) {
       "dose" => is_dose(details, aquarium, event.action)
       "change" => is_change(details, aquarium, event.action)
       "top-up" => is_top_up(details, aquarium.volume, event.action)
+      "test" => event.action is :test(readings)
+        and are_readings(details, aquarium.nutrients, readings)
+        and event.description == describe_test(readings, aquarium.nutrients)
       else => false
     }
 }
@@ -214,4 +244,14 @@ spec fn is_top_up(details: Str, volume: Liters, action: Action) -> Bool {
     and (details == "" or any liters: tank.Number {
       quantity.spells(details, liters, :liters) and 0 < liters <= volume
     })
+}
+
+// A test has a reading for each item of its list, in the written order, and no nutrient has two.
+spec fn are_readings(details: Str, nutrients: [Text], readings: [Reading]) -> Bool {
+  items = details.split(',').list()
+  readings.size == items.size and every i, reading in readings {
+    nutrients.find(setup.nutrient_of(items[i])) == reading.column
+      and setup.gives_level(items[i], reading.level)
+      and every earlier in 0..i { readings[earlier].column != reading.column }
+  }
 }

@@ -79,6 +79,33 @@ test "an amount is above 0, and at most the whole tank" {
   }
 }
 
+test "a test's readings stay in their written order, and it's described by their names" {
+  events = events_in("2027-01-04 09:00 test K 0ppm,NO3  12.5 mg/L  # the new kit")
+  expect events[0].action
+    == :test([Reading { column: 1, level: 0 }, Reading { column: 0, level: 12.5 }])
+  expect events[0].description == "test K, NO3"
+}
+
+test "a test lists one or more tracked nutrients, each once" {
+  expect problem_with(each("test", "test pure", "test K", "test K 1 ppm,"))
+    == `1: expected a nutrient and its amount, like "NO3 10 mg/L"`
+  expect problem_with("test K 1 ppm, no3 1 ppm")
+    == `1: unknown nutrient "no3" (the start line has NO3, K)`
+  expect problem_with("test K 1 ppm, NO3 1 ppm, K 1 ppm") == "1: K is listed twice"
+}
+
+test "a reading is from 0 to 1,000,000 mg/L, and has its unit" {
+  expect problem_with("test NO3 0 mg/L, K 1000000 mg/L") == ""
+  for number in ["-0.000001", "1000000.000001", "9000000000000"] {
+    expect problem_with("test K {number} mg/L")
+      == "1: impossible amount {number} mg/L: a level is from 0 to 1000000 mg/L"
+  }
+
+  expect problem_with("test NO3 12, K 1 ppm")
+    == "1: expected mg/L or ppm after 12, but found nothing"
+  expect problem_with("test K 1 mg/g") == `1: expected mg/L or ppm after 1, but found "mg/g"`
+}
+
 test "a timestamp has a real date and a time" {
   expect problems_in("0000-01-01 00:00 top-up\n9999-12-31 23:59 top-up") == ""
   for date in ["2027-02-29", "4/1/2027", "2027-01-04T09:00"] {
@@ -93,7 +120,8 @@ test "a timestamp has a real date and a time" {
 }
 
 test "an unknown event, or a top-up with anything but pure water, is reported" {
-  expect problem_with(each("", "feed 1 g")) == "1: expected dose, change or top-up after the time"
+  expect problem_with(each("", "feed 1 g"))
+    == "1: expected test, dose, change or top-up after the time"
   expect problem_with("top-up 2 L tap") == `1: unexpected "tap" after 2 L`
 }
 

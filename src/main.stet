@@ -25,11 +25,12 @@ import ./source { Problem }
 //   2027-01-04 09:00 dose 1.5 g KNO3
 //   2027-01-05 09:00 dose 5 mL Potash
 //   2027-01-06 20:00 top-up 2 L
+//   2027-01-10 09:00 test NO3 12 mg/L, K 8 ppm
 //   2027-01-10 10:00 change 50% tap
 //   2027-01-17 10:00 change 30 L RO
 data Options {
   tank: cli.File,  // the volume, starting levels, fertilizers and waters
-  log: cli.File,   // the doses, water changes and top-ups
+  log: cli.File,   // the doses, water changes, top-ups and tests
 }
 
 Options is cli.Cli { tank as "TANK", log as "LOG" }

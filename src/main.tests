@@ -58,6 +58,16 @@ test "every bad line of the log is reported, and no levels are shown" with scena
   ]))
 }
 
+test "a test that's a mistake is reported, and no levels are shown" with scenarios {
+  log = "2027-06-01 08:00 dose 1 g KNO3\n2027-06-02 08:00 test NO3 12 mg/L, PO4 1 mg/L\n"
+  expect_run(example_tank, log, refused([
+    `log:2: unknown nutrient "PO4" (the start line has NO3, K, Fe)`,
+  ]))
+  expect_run(example_tank, "2027-06-01 08:00 test NO3 -1 mg/L\n", refused([
+    "log:1: impossible amount -1 mg/L: a level is from 0 to 1000000 mg/L",
+  ]))
+}
+
 // A failed write can leave a stretch of a file as zeros, or on a memory card as 0xff.
 test "damage that begins in a comment is reported, since it may have replaced lines"
     with scenarios {
@@ -93,6 +103,12 @@ test "the log isn't checked until the tank file is right" with scenarios {
     `tank:3: unknown nutrient "N" (the start line has K)`,
     "tank:4: the volume is given twice",
   ]))
+}
+
+test "the help shows how to log a test" with scenarios {
+  scenarios.run(main, autostart: false, () => {
+    expect run_command("--help").stdout.contains("2027-01-10 09:00 test NO3 12 mg/L, K 8 ppm")
+  })
 }
 
 test "a missing file or operand exits with 2" with scenarios {

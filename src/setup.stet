@@ -179,9 +179,12 @@ fn Setup.add(edit self, declaration: Declaration) {
 // A misspelled nutrient would otherwise be left out of every dose.
 fn check_tracked(names: [Text], nutrients: [Text]) {
   if names.first_where(name => not nutrients.has(name)) is some(name) {
-    known = nutrients.join(", ")
-    fail Mistake { message: "unknown nutrient \"{name}\" (the start line has {known})" }
+    fail untracked(name, nutrients)
   }
+}
+
+pub fn untracked(name: Str, nutrients: [Text]) -> Mistake {
+  Mistake { message: "unknown nutrient \"{name}\" (the start line has {nutrients.join(", ")})" }
 }
 
 fn parse_declaration(text: Str) -> Declaration {
@@ -207,7 +210,8 @@ fn parse_volume(text: Str) -> Liters {
   Liters.of(volume.number) else fail volume.impossible("a tank holds more than 0 L")
 }
 
-fn parse_levels(text: Str) -> Map<Text, Level> {
+// The log's tests are written in this way too.
+pub fn parse_levels(text: Str) -> Map<Text, Level> {
   claim if succeeds { lists_levels(text, result) }
 
   var levels = Map<Text, Level>()

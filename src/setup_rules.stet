@@ -35,14 +35,9 @@ spec fn declares(text: Str, declaration: Declaration) -> Bool {
   }
 }
 
-// A level has three more places than a written number, and a ppm is a mg/L.
 spec fn lists_levels(text: Str, levels: Map<Text, Level>) -> Bool {
   every nutrient, _ in levels { is_listed(text, nutrient) } and every item in text.split(',') {
-    levels.get(nutrient_of(item)) is some(level) and any number: tank.Number {
-      level.units == number.units * 1000
-        and (quantity.spells(amount_of(item), number, :mg_per_liter)
-          or quantity.spells(amount_of(item), number, :ppm))
-    }
+    levels.get(nutrient_of(item)) is some(level) and gives_level(item, level)
   }
 }
 
@@ -54,11 +49,21 @@ spec fn lists_strengths(text: Str, dose_unit: DoseUnit, strengths: Map<Text, Str
   }
 }
 
+// The item, such as "NO3 10 mg/L", gives this level. A level has three more places than a written
+// number, and a ppm is a mg/L.
+pub spec fn gives_level(item: Str, level: Level) -> Bool {
+  any number: tank.Number {
+    level.units == number.units * 1000
+      and (quantity.spells(amount_of(item), number, :mg_per_liter)
+        or quantity.spells(amount_of(item), number, :ppm))
+  }
+}
+
 spec fn is_listed(text: Str, nutrient: Str) -> Bool {
   any item in text.split(',') { nutrient_of(item) == nutrient }
 }
 
-spec fn nutrient_of(item: Str) -> Str { item.trim().cut(' ').0 }
+pub spec fn nutrient_of(item: Str) -> Str { item.trim().cut(' ').0 }
 spec fn amount_of(item: Str) -> Str { item.trim().cut(' ').1 else "" }
 
 // Everything that the entries declare is in the setup, and nothing else is.
