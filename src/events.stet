@@ -3,7 +3,7 @@ import time
 import ./quantity { Quantity }
 import ./replay { Event }
 import ./setup { Setup }
-import ./source { Mistake }
+import ./source { Mistake, Outcome, Problem }
 import ./tank { Action, Amount, Liters, Reading, Share }
 
 // Returns the events in the order in which they're written.
@@ -15,10 +15,31 @@ pub fn read(input: [u8], aquarium: Setup) -> List<Event> {
   // Anything but text may be damage that has replaced a dose.
   claim if succeeds { source.is_all_text(input) }
 
-  // Exactly the lines that record no event are reported.
+  // Exactly the lines that record no event, or repeat a reading, are reported.
   claim if fails source.Rejected(e) { are_problems_of(input, aquarium, e.problems) }
 
-  source.parse_all(source.lines(input), (number, text) => parse_event(number, text, aquarium))
+  lines = source.lines(input)
+  var outcomes = source.parse_each(lines, (number, text) => parse_event(number, text, aquarium))
+  refuse_repeats(edit outcomes, aquarium.nutrients)
+  source.gather(outcomes)
+}
+
+// Refuses each test that lists a nutrient which an earlier line has read at the same timestamp.
+fn refuse_repeats(edit outcomes: [Outcome<Event>], nutrients: [Text]) {
+  var first_lines = Map<(Moment, Size), Int>()
+  for edit outcome in outcomes {
+    :parsed(Event { time: when, line_number, action: :test(readings), .. }) = outcome else continue
+    var problem: Problem? = none
+    for reading in readings {
+      first = first_lines.get_or_insert((when, reading.column), line_number)
+      if first != line_number and problem is none {
+        message = "{nutrients[reading.column]} was already read at this time, on line {first}"
+        problem = Problem { line_number, message }
+      }
+    }
+
+    if problem is some(repeat) { outcome = :refused(repeat) }
+  }
 }
 
 fn parse_event(line_number: Int, text: Str, aquarium: Setup) -> Event {
@@ -179,15 +200,40 @@ pub spec fn are_events_of(input: [u8], aquarium: Setup, events: [Event]) -> Bool
 }
 
 pub spec fn are_problems_of(input: [u8], aquarium: Setup, problems: [source.Problem]) -> Bool {
+  lines = source.lines(input)
   problems.size > 0
-    and every line in source.lines(input) {
-      is_valid(line, aquarium) or any problem in problems { problem.line_number == line.number }
+    and every at, line in lines {
+      is_accepted(lines, at, aquarium)
+        or any problem in problems { problem.line_number == line.number }
     }
     and every problem in problems {
-      any line in source.lines(input) {
-        problem.line_number == line.number and not is_valid(line, aquarium)
+      any at, line in lines {
+        problem.line_number == line.number and not is_accepted(lines, at, aquarium)
       }
     }
+}
+
+spec fn is_accepted(lines: [source.Line], at: Int, aquarium: Setup) -> Bool {
+  0 <= at < lines.size
+    and is_valid(lines[at], aquarium)
+    and every earlier in 0..at { not repeats(lines[at], lines[earlier], aquarium) }
+}
+
+// Both lines are tests with the same timestamp, and some nutrient is in both.
+spec fn repeats(line: source.Line, earlier: source.Line, aquarium: Setup) -> Bool {
+  line.words() is some(text) and earlier.words() is some(earlier_text) and any event: Event {
+    any other: Event {
+      records(text, aquarium, event)
+        and records(earlier_text, aquarium, other)
+        and clash(event, other)
+    }
+  }
+}
+
+spec fn clash(a: Event, b: Event) -> Bool {
+  a.time == b.time
+    and a.action is :test(readings)
+    and any reading in readings { tank.reads(b.action, reading.column) }
 }
 
 spec fn is_valid(line: source.Line, aquarium: Setup) -> Bool {

@@ -106,6 +106,39 @@ test "a reading is from 0 to 1,000,000 mg/L, and has its unit" {
   expect problem_with("test K 1 mg/g") == `1: expected mg/L or ppm after 1, but found "mg/g"`
 }
 
+test "each later line that reads a nutrient again at one timestamp is reported" {
+  expect problems_in("""
+    2027-01-04 09:00 test NO3 12 mg/L
+    2027-01-04 09:01 test NO3 12 mg/L, K 1 ppm
+    2027-01-04 09:00 test K 4 mg/L, NO3 12 mg/L
+    2027-01-04 09:00 test NO3 3 ppm
+    2027-01-04 09:00 test K 5 ppm, NO3 1 ppm
+    """)
+    == """
+      3: NO3 was already read at this time, on line 1
+      4: NO3 was already read at this time, on line 1
+      5: K was already read at this time, on line 3
+      """
+}
+
+test "two tests at one timestamp may read different nutrients" {
+  expect problems_in("2027-01-04 09:00 test K 1 ppm\n2027-01-04 09:00 test NO3 1 ppm") == ""
+}
+
+test "a repeated reading is reported along with the other mistakes, in their order" {
+  expect problems_in("""
+    2027-01-04 09:00 test K 1 ppm, NO3 -1 ppm
+    2027-01-04 09:00 test K 1 ppm
+    2027-01-04 09:00 test K 1 ppm
+    2027-01-04 09:00 change 5% rain
+    """)
+    == """
+      1: impossible amount -1 ppm: a level is from 0 to 1000000 ppm
+      3: K was already read at this time, on line 2
+      4: unknown water "rain" (the tank file has tap)
+      """
+}
+
 test "a timestamp has a real date and a time" {
   expect problems_in("0000-01-01 00:00 top-up\n9999-12-31 23:59 top-up") == ""
   for date in ["2027-02-29", "4/1/2027", "2027-01-04T09:00"] {

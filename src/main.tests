@@ -66,6 +66,15 @@ test "a test that's a mistake is reported, and no levels are shown" with scenari
   expect_run(example_tank, "2027-06-01 08:00 test NO3 -1 mg/L\n", refused([
     "log:1: impossible amount -1 mg/L: a level is from 0 to 1000000 mg/L",
   ]))
+
+  repeated = """
+    2027-06-01 08:00 test NO3 12 mg/L
+    2027-06-02 08:00 dose 1 g KNO3
+    2027-06-01 08:00 test K 4 mg/L, NO3 12 mg/L
+    """
+  expect_run(example_tank, repeated, refused([
+    "log:3: NO3 was already read at this time, on line 1",
+  ]))
 }
 
 // A failed write can leave a stretch of a file as zeros, or on a memory card as 0xff.

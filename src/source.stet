@@ -93,7 +93,7 @@ pub fn parse_all<T: Owned>(entries: [Line], parse: fn(Int, Str) -> T fails Mista
     e.problems == entries.filter_map(line => problem_in(line, parse))
   }
 
-  outcomes = entries.map(line => parse_line(line, parse))
+  outcomes = parse_each(entries, parse)
 
   // Each outcome has its own line's problem, so the two lists of problems agree all the way along.
   prove every i, line in entries { problem_of(outcomes[i]) == problem_in(line, parse) }
@@ -105,7 +105,15 @@ pub fn parse_all<T: Owned>(entries: [Line], parse: fn(Int, Str) -> T fails Mista
   gather(outcomes)
 }
 
-type Outcome<T> = parsed(T) | refused(Problem)
+pub type Outcome<T> = parsed(T) | refused(Problem)
+
+// The first half of `parse_all`, for a caller that compares the lines before it calls `gather`.
+pub fn parse_each<T: Owned>(
+  entries: [Line],
+  parse: fn(Int, Str) -> T fails Mistake,
+) -> List<Outcome<T>> {
+  entries.map(line => parse_line(line, parse))
+}
 
 fn parse_line<T: Owned>(line: Line, parse: fn(Int, Str) -> T fails Mistake) -> Outcome<T> {
   item = parse(line.number, line.text()) catch mistake {
@@ -115,7 +123,7 @@ fn parse_line<T: Owned>(line: Line, parse: fn(Int, Str) -> T fails Mistake) -> O
   :parsed(item)
 }
 
-fn gather<T: Owned>(take outcomes: List<Outcome<T>>) -> List<T> {
+pub fn gather<T: Owned>(take outcomes: List<Outcome<T>>) -> List<T> {
   claim if succeeds {
     result.size == outcomes.size
       and every i, outcome in outcomes { outcome is :parsed(item) and identical(item, result[i]) }
