@@ -1,0 +1,140 @@
+// Compares each reading with the estimate just before it, to find what the tank has used.
+//
+// The replay rounds each level up in its ninth place, which would tip a gain of exactly 2.3375 mg/L
+// toward zero. So the figures here are exact fractions, and are only rounded to be shown.
+import big { Integer }
+import ./replay { Event, History }
+import ./tank { Action, Level, Liters, Reading }
+
+// A figure as it's shown, in mg/L or in mg/L per day. It's negative if the tank gained.
+pub type Figure = Decimal(3)
+
+pub data Comparison {
+  time: Moment,
+  line_number: Int,
+  reading: Reading,
+  estimate: Level,
+  is_first: Bool,  // The nutrient has no earlier reading to count days from.
+  loss: Loss,
+}
+
+// The tank lost `mass / scale` of a nutrient, in 10^-15 mg, in `minutes / scale` counted minutes.
+pub data Loss { mass: Integer, minutes: Integer, scale: Integer }
+
+// What a run of events does to one nutrient. It takes a mass m to (m * stays + added) / scale, and
+// a count of c minutes to (c * stays + minutes) / scale.
+data Effect { stays: Integer, added: Integer, minutes: Integer, scale: Integer }
+
+// Returns a comparison for each reading, in replay order, and within a test as they're written.
+pub fn compare_all(history: History, start: [Level], volume: Liters) -> List<Comparison> {
+  var comparisons = List<Comparison>()
+  for at, event in history.events {
+    :test(readings) = event.action else continue
+    for reading in readings {
+      comparisons.push(compare(history, at, reading, start, volume))
+    }
+  }
+
+  comparisons
+}
+
+fn compare(
+  history: History,
+  at: Int,
+  reading: Reading,
+  start: [Level],
+  volume: Liters,
+) -> Comparison {
+  column = reading.column
+  previous = history.events[..at].find_last_where(event => lists(event.action, column))
+  origin = if previous is some(i) { history.levels[i][column] } else { start[column] }
+  effect = effect_between(history.events, previous else 0, at, column, volume)
+  Comparison {
+    time: history.events[at].time,
+    line_number: history.events[at].line_number,
+    reading,
+    estimate: if at == 0 { start[column] } else { history.levels[at - 1][column] },
+    is_first: previous is none,
+    loss: effect.loss(origin, reading.level, volume),
+  }
+}
+
+fn lists(action: Action, column: Size) -> Bool {
+  action is :test(readings) and readings.any(reading => reading.column == column)
+}
+
+// Covers the time from just before `events[from]` to just before `events[to]`. Each water change
+// makes the numbers longer, so taking the events one by one would take quadratic time.
+fn effect_between(events: [Event], from: Int, to: Int, column: Size, volume: Liters) -> Effect {
+  if from == to { return effect_of(:top_up, 0, column, volume) }
+  if to == from + 1 {
+    return effect_of(
+      events[from].action,
+      (events[to].time - events[from].time) / 1m,
+      column,
+      volume,
+    )
+  }
+
+  middle = from + (to - from) / 2
+  effect_between(events, from, middle, column, volume)
+    .then(effect_between(events, middle, to, column, volume))
+}
+
+// The effect of an action, and then of waiting for some minutes.
+fn effect_of(action: Action, wait: Int, column: Size, volume: Liters) -> Effect {
+  (stays, scale, added) = match action {
+    :dose(amount, strengths) =>
+      (1, 1, Integer.from_int(amount.units).mul_int(strengths[column].units * 1000))
+    :change(share, new_water) => (
+      share.whole.units - share.part.units,
+      share.whole.units,
+      mass_at(new_water[column], volume).mul_int(share.part.units),
+    )
+    :top_up | :test(_) => (1, 1, Integer.from_int(0))
+  }
+
+  Effect {
+    stays: Integer.from_int(stays),
+    added,
+    minutes: Integer.from_int(wait).mul_int(scale),
+    scale: Integer.from_int(scale),
+  }
+}
+
+fn Effect.then(self, next: Effect) -> Effect {
+  Effect {
+    stays: @stays.mul(next.stays),
+    added: @added.mul(next.stays).add(next.added.mul(@scale)),
+    minutes: @minutes.mul(next.stays).add(next.minutes.mul(@scale)),
+    scale: @scale.mul(next.scale),
+  }
+}
+
+// What's missing if the tank began at `origin`, and ended at `reading`.
+fn Effect.loss(self, origin: Level, reading: Level, volume: Liters) -> Loss {
+  expected = mass_at(origin, volume).mul(@stays).add(@added)
+  Loss {
+    mass: expected.sub(mass_at(reading, volume).mul(@scale)),
+    minutes: @minutes,
+    scale: @scale,
+  }
+}
+
+fn mass_at(level: Level, volume: Liters) -> Integer {
+  Integer.from_int(level.units).mul_int(volume.units)
+}
+
+pub fn Loss.used(self, volume: Liters) -> Figure { figure(@mass, @scale, volume) }
+
+// A test comes before any change with its timestamp, so at least the last minute counts in full.
+pub fn Loss.per_day(self, volume: Liters) -> Figure {
+  figure(@mass.mul_int(24 * 60), @minutes, volume)
+}
+
+// Returns the concentration that `mass / divisor` makes in the tank.
+fn figure(mass: Integer, divisor: Integer, volume: Liters) -> Figure {
+  thousandths = mass.div_rounded(divisor.mul_int(volume.units).mul_int(1_000_000), :half_up)
+    else panic("two readings of a nutrient are at least a counted minute apart")
+  Figure.units(thousandths.to_int() else panic("at most 1,000,000 mg/L is used in a minute"))
+}

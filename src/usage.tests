@@ -1,0 +1,90 @@
+import ./events
+import ./setup
+
+const tank_file = """
+  volume: 120 L
+  start: NO3 10 mg/L, K 5 mg/L
+  fertilizer KNO3: NO3 613 mg/g, K 387 mg/g
+  water tap: NO3 4 mg/L
+  water RO: pure
+  """
+
+fn comparisons_in(log: Str) -> List<Comparison> {
+  aquarium = setup.read(tank_file)
+  history = replay.replay(events.read(log, aquarium), aquarium.start, aquarium.volume)
+  compare_all(history, aquarium.start, aquarium.volume)
+}
+
+// Returns Used and Per day for the last reading.
+fn last_figures(log: Str) -> (Figure, Figure) {
+  comparisons = comparisons_in(log)
+  loss = comparisons[comparisons.size - 1].loss
+  (loss.used(120), loss.per_day(120))
+}
+
+test "a log with no test has nothing to compare" {
+  expect comparisons_in(each("", "2027-01-01 09:00 dose 1 g KNO3")).is_empty()
+}
+
+test "each reading is compared with the estimate before it, and with its own nutrient's last" {
+  comparisons = comparisons_in("""
+    2027-01-03 09:00 test K 1 ppm, NO3 7 ppm
+    2027-01-02 09:00 change 50% tap
+    2027-01-01 09:00 test NO3 12 ppm
+    """)
+  expect comparisons.map(row => (row.line_number, row.reading.column, row.is_first))
+    == [(3, 0, true), (1, 1, true), (1, 0, false)]
+  expect comparisons.map(row => row.estimate) == [10, 2.5, 8]
+  expect comparisons.map(row => row.loss.used(120)) == [-2, 1.5, 1]
+}
+
+test "4 days, a 50% change and 3 more days count as 5, whatever else is done" {
+  expect last_figures("""
+    2027-01-01 09:00 test NO3 20 ppm
+    2027-01-02 10:00 top-up
+    2027-01-05 09:00 change {each("50%", "60 L")} tap
+    2027-01-06 11:00 dose 12 g KNO3
+    2027-01-07 12:00 test K 1 ppm
+    2027-01-08 09:00 test NO3 63.3 ppm
+    """)
+    == (10, 2)
+}
+
+test "a complete change hides all that was lost before it" {
+  expect last_figures("""
+    0000-01-01 00:00 test NO3 20 ppm
+    9999-12-31 23:58 change 100% RO
+    9999-12-31 23:59 test NO3 1000000 ppm
+    """)
+    == (-1_000_000, -1_440_000_000)
+}
+
+test "a change with a reading's timestamp counts toward the next reading" {
+  expect last_figures("""
+    2027-01-01 09:00 change 100% RO
+    2027-01-01 09:00 test NO3 20 ppm
+    2027-01-03 09:00 change 100% tap
+    2027-01-03 09:00 test NO3 1 ppm
+    """)
+    == (-1, -0.5)
+}
+
+// Each dose adds 2.5541666... mg/L, and the three add exactly 7.6625.
+test "an exact half goes away from zero, though the replay has rounded the level up" {
+  log = "2027-01-01 09:00 test NO3 10 ppm\n" + "2027-01-01 09:00 dose 0.5 g KNO3\n".repeat(3)
+  expect last_figures(log + "2027-01-02 09:00 test NO3 20 ppm") == (-2.338, -2.338)
+  expect last_figures(log + "2027-01-02 09:00 test NO3 15 ppm") == (2.663, 2.663)
+}
+
+// The 8 minutes before the changes count as 8 * 2/3 * 3/4 = 4, which makes exactly one day in all.
+test "the counted days aren't rounded either" {
+  log = """
+    2027-01-01 09:00 test NO3 10.001 ppm
+    2027-01-01 09:08 change 40 L RO
+    2027-01-01 09:08 change 30 L RO
+
+    """
+  expect last_figures(log + "2027-01-02 09:04 test NO3 5 ppm") == (0.001, 0.001)
+  expect last_figures(log + "2027-01-02 09:04 test NO3 5.000001 ppm") == (0, 0)
+  expect last_figures(log + "2027-01-02 09:04 test NO3 5.001 ppm") == (-0.001, -0.001)
+}
