@@ -46,6 +46,40 @@ test "an empty log shows the starting levels" with scenarios {
   expect_run(example_tank, "", CommandResult { stdout })
 }
 
+const two_nutrients = """
+  volume: 100 L
+  start: NO3 20 mg/L, K 10 mg/L
+  fertilizer Mix: NO3 100 mg/mL, K 50 mg/mL
+  water RO: pure
+  """
+
+test "first readings are listed with no use per day" with scenarios {
+  log = """
+    2027-02-01 08:00 dose 10 mL Mix
+    2027-02-01 08:00 change 25 L RO
+    2027-02-01 08:00 test K 0 ppm
+    2027-02-01 08:00 test NO3 16 mg/L
+    """
+  stdout = """
+    Estimated mg/L at full volume (100 L), ignoring what plants absorb
+
+    Time              Line  Event              NO3       K
+                            start           20.000  10.000
+    2027-02-01 08:00     3  test K          20.000   0.000
+    2027-02-01 08:00     4  test NO3        16.000   0.000
+    2027-02-01 08:00     2  change 25 L RO  12.000   0.000
+    2027-02-01 08:00     1  dose 10 mL Mix  22.000   5.000
+
+    Readings in mg/L, against the estimate just before each
+
+    Time              Line  Nutrient  Estimate  Reading    Used  Per day
+    2027-02-01 08:00     3  K           10.000    0.000  10.000        -
+    2027-02-01 08:00     4  NO3         20.000   16.000   4.000        -
+
+    """
+  expect_run(two_nutrients, log, CommandResult { stdout })
+}
+
 test "every bad line of the log is reported, and no levels are shown" with scenarios {
   log = """
     2027-01-04 09:00 dose 1.5 g KN03

@@ -1,15 +1,25 @@
-// Lays out the levels after each event as a table.
+// Lays out the levels after each event as a table, and then the readings as another.
 import time
 import unicode { Align }
 import ./quantity { Quantity }
 import ./replay { History }
 import ./setup { Setup }
 import ./tank { Level }
+import ./usage { Comparison }
 
 // Three places show a dose of trace elements, such as 0.025 mg/L of iron.
 type ShownLevel = Decimal(3)
 
 pub fn render(aquarium: Setup, history: History) -> Text {
+  proved require history.levels.size == history.events.size
+
+  var text = levels_table(aquarium, history)
+  comparisons = usage.compare_all(history, aquarium.start, aquarium.volume)
+  if not comparisons.is_empty() { text.add(readings_table(aquarium, comparisons)) }
+  text
+}
+
+fn levels_table(aquarium: Setup, history: History) -> Text {
   proved require history.levels.size == history.events.size
 
   claim before unicode.format_table(rows, _) { shows_history(rows, aquarium, history) }
@@ -42,6 +52,27 @@ fn row(when: Str, line: Str, event: Str, nutrients: [Text]) -> List<Text> {
   var cells: List<Text> = [when, line, event]
   cells.extend(nutrients)
   cells
+}
+
+fn readings_table(aquarium: Setup, comparisons: [Comparison]) -> Text {
+  var rows: List<List<Text>> = [
+    ["Time", "Line", "Nutrient", "Estimate", "Reading", "Used", "Per day"],
+  ]
+  for comparison in comparisons { rows.push(reading_row(aquarium, comparison)) }
+  "\nReadings in mg/L, against the estimate just before each\n\n"
+    + unicode.format_table(rows, [:left, :right, :left, :right, :right, :right, :right])
+}
+
+fn reading_row(aquarium: Setup, comparison: Comparison) -> List<Text> {
+  [
+    timestamp_text(comparison.time),
+    "{comparison.line_number}",
+    aquarium.nutrients[comparison.reading.column],
+    level_text(comparison.estimate),
+    level_text(comparison.reading.level),
+    comparison.loss.used(aquarium.volume).text(),
+    if comparison.is_first { "-" } else { comparison.loss.per_day(aquarium.volume).text() },
+  ]
 }
 
 fn level_text(level: Level) -> Text {
