@@ -16,6 +16,8 @@ pub fn render(aquarium: Setup, history: History) -> Text {
   var text = levels_table(aquarium, history)
   comparisons = usage.compare_all(history, aquarium.start, aquarium.volume)
   if not comparisons.is_empty() { text.add(readings_table(aquarium, comparisons)) }
+  averages = average_lines(aquarium, comparisons)
+  if not averages.is_empty() { text.add("\n{averages.join("\n")}\n") }
   text
 }
 
@@ -73,6 +75,16 @@ fn reading_row(aquarium: Setup, comparison: Comparison) -> List<Text> {
     comparison.loss.used(aquarium.volume).text(),
     if comparison.is_first { "-" } else { comparison.loss.per_day(aquarium.volume).text() },
   ]
+}
+
+fn average_lines(aquarium: Setup, comparisons: [Comparison]) -> List<Text> {
+  var lines = List<Text>()
+  for column, nutrient in aquarium.nutrients {
+    total = usage.total_loss(comparisons, column) else continue
+    lines.push("{nutrient}: average use {total.per_day(aquarium.volume).text()} mg/L per day")
+  }
+
+  lines
 }
 
 fn level_text(level: Level) -> Text {

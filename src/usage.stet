@@ -132,6 +132,31 @@ pub fn Loss.per_day(self, volume: Liters) -> Figure {
   figure(@mass.mul_int(24 * 60), @minutes, volume)
 }
 
+// Adds up the nutrient's losses after its first reading. Returns none if it wasn't read twice.
+pub fn total_loss(comparisons: [Comparison], column: Size) -> Loss? {
+  losses = comparisons.filter_map(row => {
+    if row.reading.column == column and not row.is_first { row.loss } else { none }
+  })
+
+  if losses.is_empty() { none } else { sum(losses) }
+}
+
+// This goes by halves for the same reason as `effect_between`.
+fn sum(losses: [Loss]) -> Loss {
+  require losses.size > 0
+
+  if losses.size == 1 { return losses[0] }
+  sum(losses[..losses.size / 2]).plus(sum(losses[losses.size / 2..]))
+}
+
+fn Loss.plus(self, other: Loss) -> Loss {
+  Loss {
+    mass: @mass.mul(other.scale).add(other.mass.mul(@scale)),
+    minutes: @minutes.mul(other.scale).add(other.minutes.mul(@scale)),
+    scale: @scale.mul(other.scale),
+  }
+}
+
 // Returns the concentration that `mass / divisor` makes in the tank.
 fn figure(mass: Integer, divisor: Integer, volume: Liters) -> Figure {
   thousandths = mass.div_rounded(divisor.mul_int(volume.units).mul_int(1_000_000), :half_up)

@@ -88,3 +88,17 @@ test "the counted days aren't rounded either" {
   expect last_figures(log + "2027-01-02 09:04 test NO3 5.000001 ppm") == (0, 0)
   expect last_figures(log + "2027-01-02 09:04 test NO3 5.001 ppm") == (-0.001, -0.001)
 }
+
+test "an average is the total used over the total counted days, after the first reading" {
+  comparisons = comparisons_in("""
+    2027-01-01 09:00 test NO3 20 ppm, K 1 ppm
+    2027-01-02 09:00 test NO3 14 ppm
+    2027-01-05 09:00 change 40 L tap
+    2027-01-06 09:00 test NO3 12 ppm
+    2027-01-08 09:00 test NO3 11 ppm
+    """)
+
+  // That's (6 - 4/3 + 1) / (1 + 3 + 2).
+  expect total_loss(comparisons, 0)?.per_day(120) == 0.944
+  expect total_loss(comparisons, 1) is none
+}
