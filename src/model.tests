@@ -5,11 +5,12 @@ import server/scenarios { CommandResult, run_command }
 import ./main
 
 // With so few timestamps, many events share one.
-table When      | text: Str {
-  new_years_eve | "2026-12-31 23:59"
-  midnight      | "2027-01-01 00:00"
-  minute_later  | "2027-01-01 00:01"
-  far_future    | "9999-01-01 00:00"
+table When      | text: Str          | minute: Int {
+  new_years_eve | "2026-12-31 23:59" | -1
+  midnight      | "2027-01-01 00:00" | 0
+  minute_later  | "2027-01-01 00:01" | 1
+  week_later    | "2027-01-08 09:00" | 10_620
+  far_future    | "9999-01-01 00:00" | 4_192_866_720
 }
 
 // Names that are alike, and one that's both a fertilizer and a water, would show a wrong lookup.
@@ -107,8 +108,30 @@ type Step =
   | percent_change(Positive, Choice)
   | liter_change(Positive, Choice)
   | top_up(Positive)
+  | test(Contents)
 
 data Entry { when: When, step: Step }
+
+// Leaves out the readings that would be mistakes, and any test that then has none.
+fn without_mistakes(entries: [Entry], tank: Tank) -> List<Entry> {
+  var kept = List<Entry>(), seen = Set<(When, Nutrient)>()
+  for entry in entries {
+    if entry.step is :test(contents) {
+      var readings = Contents()
+      for nutrient, figure in contents {
+        if tank.start.has(nutrient) and seen.add((entry.when, nutrient)) {
+          readings[nutrient] = figure
+        }
+      }
+
+      if not readings.is_empty() { kept.push(Entry { when: entry.when, step: :test(readings) }) }
+    } else {
+      kept.push(entry)
+    }
+  }
+
+  kept
+}
 
 // Returns the step's g, mL, % or L, in millionths.
 fn Step.amount(self, tank: Tank) -> Int {
@@ -116,6 +139,7 @@ fn Step.amount(self, tank: Tank) -> Int {
     :percent_change(figure, _) => figure.millionths(100 * million)
     :dose(figure, _) | :liter_change(figure, _) | :top_up(figure) =>
       figure.millionths(tank.volume.millionths())
+    :test(_) => 0
   }
 }
 
@@ -129,7 +153,14 @@ fn Entry.line(self, tank: Tank) -> Text {
     :percent_change(_, choice) => "change {amount}% {water_names[choice % tank.waters.size]}"
     :liter_change(_, choice) => "change {amount} L {water_names[choice % tank.waters.size]}"
     :top_up(_) => "top-up {amount} L"
+    :test(contents) => "test {tank.listed(contents, "mg/L")}"
   }
+}
+
+// Returns the entry's time and event, as the first table shows them.
+fn Entry.shown(self, tank: Tank) -> Text {
+  :test(contents) = @step else return @line(tank)
+  "{@when.text} test {contents.keys().map(nutrient => nutrient.symbol).join(", ")}"
 }
 
 fn run_on(tank: Tank, lines: [Text]) -> CommandResult {
@@ -164,16 +195,22 @@ fn mass_after(step: Step, mass: F64, nutrient: Nutrient, tank: Tank) -> F64 {
       mass - mass / volume * liters + new_water * liters
     }
     :top_up(_) => mass
+    :test(contents) => if contents.has(nutrient) {
+      content_of(contents, nutrient) * volume
+    } else {
+      mass
+    }
   }
 }
 
 fn replay_order(entries: [Entry]) -> List<Int> {
   var order = List<Int>()
   for when in When.all {
-    for wants_change in [true, false] {
+    for wanted in [(true, false), (false, true), (false, false)] {
       for i, entry in entries {
+        is_test = entry.step is :test(_)
         is_change = entry.step is :percent_change(_, _) | :liter_change(_, _)
-        if entry.when == when and is_change == wants_change { order.push(i) }
+        if entry.when == when and (is_test, is_change) == wanted { order.push(i) }
       }
     }
   }
@@ -183,16 +220,17 @@ fn replay_order(entries: [Entry]) -> List<Int> {
 
 // The report rounds to three places, and the last digit here allows for the floats' own error.
 fn is_shown_as(cell: Str, level: F64) -> Bool {
-  cell.to_float() is some(shown) and (shown - level).abs() <= 0.000501
+  cell != "-0.000" and cell.to_float() is some(shown) and (shown - level).abs() <= 0.000501
 }
 
-test "the report matches the model" (tank: Tank, entries: List<Entry>) with scenarios {
+test "the report matches the model" (tank: Tank, drawn: List<Entry>) with scenarios {
+  entries = without_mistakes(drawn, tank)
   outcome = run_on(tank, entries.map(entry => entry.line(tank)))
   expect outcome.exit_code == 0 and outcome.stderr == ""
 
   lines = outcome.stdout.lines()
   expect lines[0].contains("({written(tank.volume.millionths())} L)")
-  expect lines.size == 4 + entries.size
+  expect_usage(lines[4 + entries.size..], tank, entries)
 
   nutrients = tank.start.keys()
   expect lines[2].words().list()[3..] == nutrients.map(nutrient => nutrient.symbol)
@@ -208,7 +246,7 @@ test "the report matches the model" (tank: Tank, entries: List<Entry>) with scen
 
     cells = lines[4 + position].words().list()
     expect cells[2] == "{i + 1}"
-    expect (cells[..2] + cells[3..cells.size - nutrients.size]).join(" ") == entries[i].line(tank)
+    expect (cells[..2] + cells[3..cells.size - nutrients.size]).join(" ") == entries[i].shown(tank)
     expect_levels(lines[4 + position], masses, volume)
   }
 }
@@ -218,6 +256,79 @@ fn expect_levels(row: Str, masses: [F64], volume: F64) {
   for column, cell in cells.last_items(masses.size) {
     expect is_shown_as(cell, masses[column] / volume)
   }
+}
+
+// One nutrient's mg in the tank, and the days since its last reading, which are none until it has
+// one.
+data Tally { mass: F64, days: F64? = none, total_used: F64 = 0.0, total_days: F64 = 0.0 }
+
+fn share_that_stays(step: Step, tank: Tank) -> F64 {
+  whole = match step {
+    :percent_change(_, _) => 100 * million
+    :liter_change(_, _) => tank.volume.millionths()
+    else => return 1.0
+  }
+
+  F64(whole - step.amount(tank)) / F64(whole)
+}
+
+// Checks all that follows the first table.
+fn expect_usage(lines: [Str], tank: Tank, entries: [Entry]) {
+  volume = to_float(tank.volume.millionths())
+  var tallies = Map.of(
+    tank.start.keys(),
+    nutrient => (nutrient, Tally { mass: content_of(tank.start, nutrient) * volume }),
+  )
+  var minute = 0, next = if entries.any(entry => entry.step is :test(_)) { 4 } else { 0 }
+  for i in replay_order(entries) {
+    entry = entries[i]
+    waited = F64(entry.when.minute - minute) / 1440.0
+    minute = entry.when.minute
+    for _, edit tally in tallies {
+      tally.days = tally.days.map(days => (days + waited) * share_that_stays(entry.step, tank))
+    }
+
+    if entry.step is :test(contents) {
+      for nutrient, _ in contents {
+        cells = lines[next].words().list()
+        expect cells[..4].join(" ") == "{entry.when.text} {i + 1} {nutrient.symbol}"
+        edit tally = tallies.get(nutrient) else panic("only tracked nutrients are read")
+        tally.expect_reading(cells[4..], tally.mass / volume, content_of(contents, nutrient))
+        next += 1
+      }
+    }
+
+    for nutrient, edit tally in tallies {
+      tally.mass = mass_after(entry.step, tally.mass, nutrient, tank)
+    }
+  }
+
+  if tallies.any((_, tally) => tally.total_days > 0.0) { next += 1 }
+  for nutrient, tally in tallies {
+    if tally.total_days == 0.0 { continue }
+    average =
+      lines[next].trim_prefix("{nutrient.symbol}: average use ").trim_suffix(" mg/L per day")
+    expect is_shown_as(average, tally.total_used / tally.total_days)
+    next += 1
+  }
+
+  expect lines.size == next
+}
+
+fn Tally.expect_reading(edit self, cells: [Str], estimate: F64, reading: F64) {
+  used = estimate - reading
+  expect cells.size == 4
+  expect is_shown_as(cells[0], estimate) and is_shown_as(cells[1], reading)
+  expect is_shown_as(cells[2], used)
+  if @days is some(days) {
+    expect is_shown_as(cells[3], used / days)
+    @total_used += used
+    @total_days += days
+  } else {
+    expect cells[3] == "-"
+  }
+
+  @days = 0.0
 }
 
 type Slip =
@@ -240,12 +351,24 @@ fn Slip.line(self, tank: Tank) -> Text {
   }
 }
 
+// The test lists no tracked nutrient, or one that's in `seen` for its timestamp.
+fn is_bad_test(entry: Entry, tank: Tank, edit seen: Set<(When, Nutrient)>) -> Bool {
+  :test(contents) = entry.step else return false
+  listed = contents.keys().filter(nutrient => tank.start.has(nutrient))
+  is_repeat = listed.any(nutrient => seen.has((entry.when, nutrient)))
+  for nutrient in listed { seen.add((entry.when, nutrient)) }
+  listed.is_empty() or is_repeat
+}
+
 type AnyLine = good(Entry) | bad(Slip) | blank | comment
 
 test "exactly the bad lines are reported" (tank: Tank, lines: List<AnyLine>) with scenarios {
-  var log = List<Text>(), places = List<Text>()
+  var log = List<Text>(), places = List<Text>(), seen = Set<(When, Nutrient)>()
   for i, line in lines {
-    if line is :bad(_) { places.push("log:{i + 1}:") }
+    if line is :bad(_) or (line is :good(entry) and is_bad_test(entry, tank, edit seen)) {
+      places.push("log:{i + 1}:")
+    }
+
     log.push(match line {
       :good(entry) => entry.line(tank)
       :bad(slip) => slip.line(tank)

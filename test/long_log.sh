@@ -39,3 +39,34 @@ code=0
 expect_equal "$code" 1
 expect_equal "$(cat out)" ""
 expect_equal "$(grep -c '^misspelled:[0-9]*: unknown fertilizer "Nitrate"' err)" 100000
+
+# The counted days are an exact fraction, which each of the 100,000 changes makes longer. The last
+# change is complete, so that just 12 hours count, and it leaves 4 mg/L.
+cat log - > tested <<'END'
+1999-12-31 09:00 test NO3 0 mg/L
+3000-01-01 09:00 change 100% tap
+3000-01-01 21:00 test NO3 3 mg/L
+END
+
+"$PROGRAM" tank tested > out
+expect_equal "$(tail -n 3 out | tr -s ' ')" "3000-01-01 21:00 300003 NO3 4.000 3.000 1.000 2.000
+
+NO3: average use 2.000 mg/L per day"
+
+# An average over 100,000 readings. Each is 12 hours after a change, and 12 before the next, so it
+# counts 18 hours. Its estimate is (10 + 4) / 2, so the tank has gained 3 mg/L.
+awk 'BEGIN {
+  split("31 28 31 30 31 30 31 31 30 31 30 31", length_of)
+  for (year = 2000; year < 2274; year++) {
+    length_of[2] = year % 4 == 0 && (year % 100 != 0 || year % 400 == 0) ? 29 : 28
+    for (month = 1; month <= 12; month++)
+      for (day = 1; day <= length_of[month]; day++) {
+        date = sprintf("%d-%02d-%02d", year, month, day)
+        print date, "08:00 test NO3 10 mg/L"
+        print date, "20:00 change 50% tap"
+      }
+  }
+}' > daily
+
+"$PROGRAM" tank daily > out
+expect_equal "$(tail -n 1 out)" "NO3: average use -4.000 mg/L per day"
