@@ -12,6 +12,11 @@ pub fn read(input: [u8], aquarium: Setup) -> List<Event> {
     are_events_of(input, aquarium, result) and replay.is_as_written(result)
   }
 
+  claim if succeeds { replay.has_no_repeats(result) }
+  claim if succeeds and setup.is_consistent(aquarium) {
+    every event in result { event.action.fits(aquarium.start.size) }
+  }
+
   // Anything but text may be damage that has replaced a dose.
   claim if succeeds { source.is_all_text(input) }
 
@@ -20,25 +25,92 @@ pub fn read(input: [u8], aquarium: Setup) -> List<Event> {
 
   lines = source.lines(input)
   var outcomes = source.parse_each(lines, (number, text) => parse_event(number, text, aquarium))
+  spec parsed = outcomes
+  prove every i, line in lines { is_outcome_of(line, aquarium, parsed[i]) }
   refuse_repeats(edit outcomes, aquarium.nutrients)
+  prove every at, line in lines {
+    match outcomes[at] {
+      :parsed(_) => is_accepted(lines, at, aquarium) and identical(outcomes[at], parsed[at])
+      :refused(problem) =>
+        problem.line_number == line.number and not is_accepted(lines, at, aquarium)
+    }
+  } by {
+    prove every earlier in 0..at {
+      repeats(line, lines[earlier], aquarium)
+        == (parsed[at] is :parsed(event)
+          and parsed[earlier] is :parsed(other)
+          and replay.clash(event, other))
+    } by {
+      repeats_if_events_clash(line, lines[earlier], aquarium, parsed[at], parsed[earlier])
+    }
+  }
+
   source.gather(outcomes)
 }
 
 // Refuses each test that lists a nutrient which an earlier line has read at the same timestamp.
 fn refuse_repeats(edit outcomes: [Outcome<Event>], nutrients: [Text]) {
-  var first_lines = Map<(Moment, Size), Int>()
-  for edit outcome in outcomes {
-    :parsed(Event { time: when, line_number, action: :test(readings), .. }) = outcome else continue
-    var problem: Problem? = none
-    for reading in readings {
-      first = first_lines.get_or_insert((when, reading.column), line_number)
-      if first != line_number and problem is none {
-        message = "{nutrients[reading.column]} was already read at this time, on line {first}"
-        problem = Problem { line_number, message }
+  claim every at in 0..outcomes.size { is_checked(old outcomes, at, outcomes[at]) }
+
+  spec given = outcomes
+  var first_lines = FirstLines()
+  for at, edit outcome in outcomes {
+    invariant every i in 0..at { is_checked(given, i, outcomes[i]) }
+    invariant every i in at..outcomes.size { identical(outcomes[i], given[i]) }
+    invariant every when: Moment {
+      every column: Size {
+        first_lines.has((when, column)) == any i in 0..at {
+          given[i] is :parsed(done) and done.time == when and tank.reads(done.action, column)
+        }
       }
     }
 
+    :parsed(event) = outcome else continue
+    problem = repeat_in(event, first_lines, nutrients)
+    note_readings(edit first_lines, event)
     if problem is some(repeat) { outcome = :refused(repeat) }
+  }
+}
+
+// The first line that read each nutrient's column at each timestamp.
+type FirstLines = Map<(Moment, Size), Int>
+
+fn repeat_in(event: Event, first_lines: FirstLines, nutrients: [Text]) -> Problem? {
+  claim (result is not none)
+    == (event.action is :test(listed)
+      and any reading in listed { first_lines.has((event.time, reading.column)) })
+  claim if result is some(problem) { problem.line_number == event.line_number }
+
+  :test(readings) = event.action else return none
+  for reading in readings {
+    first = first_lines.get((event.time, reading.column)) else continue
+    message = "{nutrients[reading.column]} was already read at this time, on line {first}"
+    return Problem { line_number: event.line_number, message }
+  }
+
+  none
+}
+
+fn note_readings(edit first_lines: FirstLines, event: Event) {
+  claim every when: Moment {
+    every column: Size {
+      first_lines.has((when, column))
+        == ((old first_lines).has((when, column))
+          or (when == event.time and tank.reads(event.action, column)))
+    }
+  }
+
+  :test(readings) = event.action else return
+  for at, reading in readings {
+    invariant every when: Moment {
+      every column: Size {
+        first_lines.has((when, column))
+          == ((old first_lines).has((when, column))
+            or (when == event.time and any done in readings[..at] { done.column == column }))
+      }
+    }
+
+    _ = first_lines.get_or_insert((event.time, reading.column), event.line_number)
   }
 }
 
@@ -219,21 +291,64 @@ spec fn is_accepted(lines: [source.Line], at: Int, aquarium: Setup) -> Bool {
     and every earlier in 0..at { not repeats(lines[at], lines[earlier], aquarium) }
 }
 
-// Both lines are tests with the same timestamp, and some nutrient is in both.
+// Each line is valid by itself, and both read some nutrient at the same timestamp.
 spec fn repeats(line: source.Line, earlier: source.Line, aquarium: Setup) -> Bool {
   line.words() is some(text) and earlier.words() is some(earlier_text) and any event: Event {
     any other: Event {
       records(text, aquarium, event)
         and records(earlier_text, aquarium, other)
-        and clash(event, other)
+        and replay.clash(event, other)
     }
   }
 }
 
-spec fn clash(a: Event, b: Event) -> Bool {
-  a.time == b.time
-    and a.action is :test(readings)
-    and any reading in readings { tank.reads(b.action, reading.column) }
+// `checked` is the outcome at `at`, or a refusal of its line if it clashes with an earlier one.
+spec fn is_checked(outcomes: [Outcome<Event>], at: Int, checked: Outcome<Event>) -> Bool {
+  0 <= at < outcomes.size
+    and if outcomes[at] is :parsed(event) and any earlier in 0..at {
+      outcomes[earlier] is :parsed(other) and replay.clash(event, other)
+    } {
+      checked is :refused(problem) and problem.line_number == event.line_number
+    } else {
+      identical(checked, outcomes[at])
+    }
+}
+
+spec fn is_outcome_of(line: source.Line, aquarium: Setup, outcome: Outcome<Event>) -> Bool {
+  match outcome {
+    :parsed(event) => event.line_number == line.number
+      and line.words() is some(text)
+      and records(text, aquarium, event)
+    :refused(problem) => problem.line_number == line.number and not is_valid(line, aquarium)
+  }
+}
+
+// A line leaves no choice of when its event is, or of which nutrients it reads.
+proof fn records_agree(text: Str, aquarium: Setup, a: Event, b: Event) {
+  about records(text, aquarium, a), records(text, aquarium, b)
+
+  require records(text, aquarium, a), records(text, aquarium, b)
+
+  claim a.time == b.time
+  claim (a.action is :test(_)) == (b.action is :test(_))
+  claim if a.action is :test(readings) and b.action is :test(others) {
+    readings.size == others.size
+      and every i, reading in readings { reading.column == others[i].column }
+  }
+}
+
+proof fn repeats_if_events_clash(
+  line: source.Line,
+  earlier: source.Line,
+  aquarium: Setup,
+  outcome: Outcome<Event>,
+  earlier_outcome: Outcome<Event>,
+) {
+  require is_outcome_of(line, aquarium, outcome), is_outcome_of(earlier, aquarium, earlier_outcome)
+  claim repeats(line, earlier, aquarium)
+    == (outcome is :parsed(event)
+      and earlier_outcome is :parsed(other)
+      and replay.clash(event, other))
 }
 
 spec fn is_valid(line: source.Line, aquarium: Setup) -> Bool {
@@ -294,10 +409,11 @@ spec fn is_top_up(details: Str, volume: Liters, action: Action) -> Bool {
 
 // A test has a reading for each item of its list, in the written order, and no nutrient has two.
 spec fn are_readings(details: Str, nutrients: [Text], readings: [Reading]) -> Bool {
-  items = details.split(',').list()
-  readings.size == items.size and every i, reading in readings {
-    nutrients.find(setup.nutrient_of(items[i])) == reading.column
-      and setup.gives_level(items[i], reading.level)
-      and every earlier in 0..i { readings[earlier].column != reading.column }
-  }
+  details.size <= Size.max_items()
+    and readings.size == details.split(',').count()
+    and every i, item in details.split(',') {
+      nutrients.find(setup.nutrient_of(item)) == readings[i].column
+        and setup.gives_level(item, readings[i].level)
+        and every earlier in 0..i { readings[earlier].column != readings[i].column }
+    }
 }

@@ -115,6 +115,22 @@ spec fn keeps_written_ties(events: [Event]) -> Bool {
   }
 }
 
+// No nutrient is read by two lines at one timestamp.
+pub spec fn has_no_repeats(events: [Event]) -> Bool {
+  every a in events {
+    every b in events {
+      if clash(a, b) { a.line_number == b.line_number }
+    }
+  }
+}
+
+// Both are tests with the same timestamp, and some nutrient is in both.
+pub spec fn clash(a: Event, b: Event) -> Bool {
+  a.time == b.time
+    and a.action is :test(readings)
+    and any reading in readings { tank.reads(b.action, reading.column) }
+}
+
 spec fn is_test(event: Event) -> Bool { event.action is :test(_) }
 spec fn is_change(event: Event) -> Bool { event.action is :change(_, _) }
 

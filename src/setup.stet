@@ -213,10 +213,13 @@ fn parse_volume(text: Str) -> Liters {
 // The log's tests are written in this way too.
 pub fn parse_levels(text: Str) -> Map<Text, Level> {
   claim if succeeds { lists_levels(text, result) }
+  claim if succeeds { are_names_in(text, result.keys()) }
+  claim if is_list_of_levels(text) { succeeds }
 
   var levels = Map<Text, Level>()
   contents = parse_contents(text, [:mg_per_liter, :ppm])
   for nutrient, given in contents {
+    invariant levels.keys() + _rest.keys() == contents.keys()
     invariant every name, level in levels {
       contents.get(name) is some(written) and level.units == written.number.units * 1000
     }
@@ -283,8 +286,29 @@ fn parse_contents(text: Str, units: [Unit]) -> Map<Text, Quantity> {
   // No nutrient is listed twice, even with the same amount.
   claim if succeeds { result.size == text.split(',').count() }
 
+  claim if succeeds { are_names_in(text, result.keys()) }
+
+  // No valid list is refused.
+  claim if has_distinct_names(text) and every item in text.split(',') {
+    any given: Quantity {
+      units.has(given.unit) and quantity.spells(amount_of(item), given.number, given.unit)
+    }
+  } {
+    succeeds
+  }
+
   var contents = Map<Text, Quantity>()
   for item in text.split(',') {
+    invariant _rest.remaining() == text.split(',').remaining()[contents.size..]
+    invariant every i, done in text.split(',') {
+      if i < contents.size {
+        contents.keys()[i] == nutrient_of(done)
+          and contents.get(nutrient_of(done)) is some(given)
+          and units.has(given.unit)
+          and quantity.spells(amount_of(done), given.number, given.unit)
+      }
+    }
+
     (nutrient, some(amount)) = item.trim().cut(' ') else fail Mistake {
       message: "expected a nutrient and its amount, like \"NO3 10 {units[0].symbol}\"",
     }

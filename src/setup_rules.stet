@@ -35,7 +35,7 @@ spec fn declares(text: Str, declaration: Declaration) -> Bool {
   }
 }
 
-spec fn lists_levels(text: Str, levels: Map<Text, Level>) -> Bool {
+pub spec fn lists_levels(text: Str, levels: Map<Text, Level>) -> Bool {
   every nutrient, _ in levels { is_listed(text, nutrient) } and every item in text.split(',') {
     levels.get(nutrient_of(item)) is some(level) and gives_level(item, level)
   }
@@ -57,6 +57,25 @@ pub spec fn gives_level(item: Str, level: Level) -> Bool {
       and (quantity.spells(amount_of(item), number, :mg_per_liter)
         or quantity.spells(amount_of(item), number, :ppm))
   }
+}
+
+// Each item of the list has a name of its own, and a level.
+pub spec fn is_list_of_levels(text: Str) -> Bool {
+  has_distinct_names(text) and every item in text.split(',') {
+    any level: Level { gives_level(item, level) }
+  }
+}
+
+spec fn has_distinct_names(text: Str) -> Bool {
+  every i, item in text.split(',') {
+    every j, other in text.split(',') { i == j or nutrient_of(item) != nutrient_of(other) }
+  }
+}
+
+// The names are those of the list's items, in their written order.
+pub spec fn are_names_in(text: Str, names: [Text]) -> Bool {
+  names.size == text.split(',').count()
+    and every i, item in text.split(',') { names[i] == nutrient_of(item) }
 }
 
 spec fn is_listed(text: Str, nutrient: Str) -> Bool {

@@ -112,6 +112,16 @@ pub fn parse_each<T: Owned>(
   entries: [Line],
   parse: fn(Int, Str) -> T fails Mistake,
 ) -> List<Outcome<T>> {
+  claim result.size == entries.size
+  claim every i, line in entries {
+    match result[i] {
+      :parsed(item) => line.words() is some(text)
+        and parse(line.number, text) returns parsed
+        and identical(parsed, item)
+      :refused(problem) => problem.line_number == line.number and problem_in(line, parse) == problem
+    }
+  }
+
   entries.map(line => parse_line(line, parse))
 }
 
@@ -131,6 +141,15 @@ pub fn gather<T: Owned>(take outcomes: List<Outcome<T>>) -> List<T> {
 
   claim if fails Rejected(e) {
     not e.problems.is_empty() and e.problems == outcomes.filter_map(outcome => problem_of(outcome))
+  }
+
+  claim if fails Rejected(e) {
+    every outcome in outcomes {
+      if outcome is :refused(problem) { e.problems.has(problem) }
+    }
+      and every problem in e.problems {
+        any outcome in outcomes { outcome is :refused(found) and found == problem }
+      }
   }
 
   var parsed = List<T>(), problems = List<Problem>()
