@@ -141,7 +141,7 @@ spec fn is_chain(events: [Event], start: [Level], levels: [List<Level>], volume:
   }
 }
 
-spec fn levels_before(at: Int, start: [Level], levels: [List<Level>]) -> [Level] {
+pub spec fn levels_before(at: Int, start: [Level], levels: [List<Level>]) -> [Level] {
   if 0 < at <= levels.size { levels[at - 1] } else { start }
 }
 

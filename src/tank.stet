@@ -107,9 +107,9 @@ pub fn Action.fits(self, nutrient_count: Int) -> Bool {
 }
 
 // The rules, as balances of mass in exact arithmetic. A mass is counted in 10^-15 mg.
-spec fn mass(level_units: Int, water: Number) -> Int { level_units * water.units }
+pub spec fn mass(level_units: Int, water: Number) -> Int { level_units * water.units }
 
-spec fn dose_mass(amount: Amount, strength: Strength) -> Int {
+pub spec fn dose_mass(amount: Amount, strength: Strength) -> Int {
   amount.units * strength.units * 1000
 }
 

@@ -6,6 +6,8 @@ import big { Integer }
 import ./replay { Event, History }
 import ./tank { Action, Level, Liters, Reading }
 
+part usage_rules
+
 // A figure as it's shown, in mg/L or in mg/L per day. It's negative if the tank gained.
 pub type Figure = Decimal(3)
 
@@ -27,12 +29,14 @@ data Effect { stays: Integer, added: Integer, minutes: Integer, scale: Integer }
 
 // Returns a comparison for each reading, in replay order, and within a test as they're written.
 pub fn compare_all(history: History, start: [Level], volume: Liters) -> List<Comparison> {
+  claim are_comparisons(result, history, start, volume)
+
   var comparisons = List<Comparison>()
   for at, event in history.events {
+    invariant are_rows_for(comparisons, readings_in(history.events[..at]), history, start, volume)
+
     :test(readings) = event.action else continue
-    for reading in readings {
-      comparisons.push(compare(history, at, reading, start, volume))
-    }
+    comparisons.append(readings.map(reading => compare(history, at, reading, start, volume)))
   }
 
   comparisons
@@ -45,10 +49,24 @@ fn compare(
   start: [Level],
   volume: Liters,
 ) -> Comparison {
+  claim result.reading == reading and is_comparison(result, history, at, start, volume)
+
   column = reading.column
   previous = history.events[..at].find_last_where(event => lists(event.action, column))
   origin = if previous is some(i) { history.levels[i][column] } else { start[column] }
   effect = effect_between(history.events, previous else 0, at, column, volume)
+  prove previous == previous_reading(history.events, at, column) by {
+    is_last_reading(history.events, at, column, previous)
+  }
+
+  proof origin_is_diluted(
+    history.events,
+    previous else 0,
+    at,
+    column,
+    volume,
+    tank.mass(origin.units, volume),
+  )
   Comparison {
     time: history.events[at].time,
     line_number: history.events[at].line_number,
@@ -66,6 +84,9 @@ fn lists(action: Action, column: Size) -> Bool {
 // Covers the time from just before `events[from]` to just before `events[to]`. Each water change
 // makes the numbers longer, so taking the events one by one would take quadratic time.
 fn effect_between(events: [Event], from: Int, to: Int, column: Size, volume: Liters) -> Effect {
+  require 0 <= from <= to < events.size
+  claim is_effect(result, events, from, to, column, volume)
+
   if from == to { return effect_of(:top_up, 0, column, volume) }
   if to == from + 1 {
     return effect_of(
@@ -77,12 +98,17 @@ fn effect_between(events: [Event], from: Int, to: Int, column: Size, volume: Lit
   }
 
   middle = from + (to - from) / 2
+  proof spans_join(events, from, middle, to, column, volume)
   effect_between(events, from, middle, column, volume)
     .then(effect_between(events, middle, to, column, volume))
 }
 
 // The effect of an action, and then of waiting for some minutes.
 fn effect_of(action: Action, wait: Int, column: Size, volume: Liters) -> Effect {
+  claim result.scale.value() == whole(action) and result.stays.value() == staying(action)
+  claim result.added.value() == adding(action, column, volume)
+  claim result.minutes.value() == wait * whole(action)
+
   (stays, scale, added) = match action {
     :dose(amount, strengths) =>
       (1, 1, Integer.from_int(amount.units).mul_int(strengths[column].units * 1000))
@@ -125,15 +151,26 @@ fn mass_at(level: Level, volume: Liters) -> Integer {
   Integer.from_int(level.units).mul_int(volume.units)
 }
 
-pub fn Loss.used(self, volume: Liters) -> Figure { figure(@mass, @scale, volume) }
+pub fn Loss.used(self, volume: Liters) -> Figure {
+  claim if @scale.value() > 0 { is_rounded(result, @mass.value(), @scale.value(), volume) }
+
+  figure(@mass, @scale, volume)
+}
 
 // A test comes before any change with its timestamp, so at least the last minute counts in full.
 pub fn Loss.per_day(self, volume: Liters) -> Figure {
+  claim if @minutes.value() > 0 {
+    is_rounded(result, @mass.value() * 1440, @minutes.value(), volume)
+  }
+
   figure(@mass.mul_int(24 * 60), @minutes, volume)
 }
 
 // Adds up the nutrient's losses after its first reading. Returns none if it wasn't read twice.
 pub fn total_loss(comparisons: [Comparison], column: Size) -> Loss? {
+  claim if result is some(total) { is_total(total, later_losses(comparisons, column)) }
+  claim (result is none) == later_losses(comparisons, column).is_empty()
+
   losses = comparisons.filter_map(row => {
     if row.reading.column == column and not row.is_first { row.loss } else { none }
   })
@@ -145,7 +182,10 @@ pub fn total_loss(comparisons: [Comparison], column: Size) -> Loss? {
 fn sum(losses: [Loss]) -> Loss {
   require losses.size > 0
 
+  claim is_total(result, losses)
+
   if losses.size == 1 { return losses[0] }
+  proof totals_join(losses, losses.size / 2)
   sum(losses[..losses.size / 2]).plus(sum(losses[losses.size / 2..]))
 }
 
@@ -159,6 +199,8 @@ fn Loss.plus(self, other: Loss) -> Loss {
 
 // Returns the concentration that `mass / divisor` makes in the tank.
 fn figure(mass: Integer, divisor: Integer, volume: Liters) -> Figure {
+  claim if divisor.value() > 0 { is_rounded(result, mass.value(), divisor.value(), volume) }
+
   thousandths = mass.div_rounded(divisor.mul_int(volume.units).mul_int(1_000_000), :half_up)
     else panic("two readings of a nutrient are at least a counted minute apart")
   Figure.units(thousandths.to_int() else panic("at most 1,000,000 mg/L is used in a minute"))
