@@ -15,6 +15,10 @@ pub fn read(input: [u8], aquarium: Setup) -> List<Event> {
   }
 
   claim if succeeds { replay.has_no_repeats(result) }
+  claim if succeeds {
+    every event in result { replay.is_on_the_minute(event.time) }
+  }
+
   claim if succeeds and setup.is_consistent(aquarium) {
     every event in result { event.action.fits(aquarium.start.size) }
   }
@@ -121,6 +125,8 @@ fn parse_event(line_number: Int, text: Str, aquarium: Setup) -> Event {
     result.line_number == line_number and records(text, aquarium, result)
   }
 
+  claim if succeeds { replay.is_on_the_minute(result.time) }
+
   // No valid line is refused.
   claim if any event: Event { records(text, aquarium, event) } { succeeds }
 
@@ -152,6 +158,7 @@ fn first_word(text: Str) -> (Str, Str) {
 // The time is required, since guessing one could put a dose on the wrong side of a water change.
 fn parse_timestamp(date: Str, clock: Str) -> Moment {
   claim if timestamp(date, clock) is some(moment) { succeeds and result == moment } else { fails }
+  claim if succeeds { replay.is_on_the_minute(result) }
 
   day = time.Date.parse(date)
     else fail Mistake { message: "expected a real date as YYYY-MM-DD, but found \"{date}\"" }

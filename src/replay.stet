@@ -77,7 +77,7 @@ pub spec fn is_history_of(
 
 // Time never runs backward, and no dose is washed out by a water change with the same timestamp.
 // Nor does a test wipe out a dose or a change that shares its timestamp.
-spec fn is_in_order(events: [Event]) -> Bool {
+pub spec fn is_in_order(events: [Event]) -> Bool {
   every later in 0..events.size {
     every earlier in 0..later {
       events[earlier].time <= events[later].time
@@ -115,6 +115,8 @@ spec fn keeps_written_ties(events: [Event]) -> Bool {
   }
 }
 
+pub spec fn is_on_the_minute(time: Moment) -> Bool { time.micros() % 60_000_000 == 0 }
+
 // No nutrient is read by two lines at one timestamp.
 pub spec fn has_no_repeats(events: [Event]) -> Bool {
   every a in events {
@@ -135,7 +137,12 @@ spec fn is_test(event: Event) -> Bool { event.action is :test(_) }
 spec fn is_change(event: Event) -> Bool { event.action is :change(_, _) }
 
 // Each set of levels is what its event makes of the one before.
-spec fn is_chain(events: [Event], start: [Level], levels: [List<Level>], volume: Liters) -> Bool {
+pub spec fn is_chain(
+  events: [Event],
+  start: [Level],
+  levels: [List<Level>],
+  volume: Liters,
+) -> Bool {
   levels.size <= events.size and every i in 0..levels.size {
     tank.follows(events[i].action, levels_before(i, start, levels), levels[i], volume)
   }

@@ -13,6 +13,22 @@ type ShownLevel = Decimal(3)
 pub fn render(aquarium: Setup, history: History) -> Text {
   proved require history.levels.size == history.events.size
 
+  // The levels come first, and with no test there's nothing else.
+  claim any levels_table(shown_tank, shown) returned levels {
+    identical(shown_tank, aquarium)
+      and identical(shown, history)
+      and result.starts_with(levels)
+      and if every event in history.events { event.action is not :test(_) } { result == levels }
+  }
+
+  claim before readings_table(_, rows) {
+    usage.are_comparisons(rows, history, aquarium.start, aquarium.volume)
+  }
+
+  claim before average_lines(_, rows) {
+    usage.are_comparisons(rows, history, aquarium.start, aquarium.volume)
+  }
+
   var text = levels_table(aquarium, history)
   comparisons = usage.compare_all(history, aquarium.start, aquarium.volume)
   if not comparisons.is_empty() { text.add(readings_table(aquarium, comparisons)) }
@@ -57,6 +73,14 @@ fn row(when: Str, line: Str, event: Str, nutrients: [Text]) -> List<Text> {
 }
 
 fn readings_table(aquarium: Setup, comparisons: [Comparison]) -> Text {
+  claim before unicode.format_table(shown, _) {
+    shown.size == comparisons.size + 1 and every i, comparison in comparisons {
+      shows_comparison(shown[i + 1], aquarium, comparison)
+    }
+  }
+
+  claim any unicode.format_table(_, _) returned formatted { result.ends_with(formatted) }
+
   var rows: List<List<Text>> = [
     ["Time", "Line", "Nutrient", "Estimate", "Reading", "Used", "Per day"],
   ]
@@ -66,6 +90,8 @@ fn readings_table(aquarium: Setup, comparisons: [Comparison]) -> Text {
 }
 
 fn reading_row(aquarium: Setup, comparison: Comparison) -> List<Text> {
+  claim shows_comparison(result, aquarium, comparison)
+
   [
     timestamp_text(comparison.time),
     "{comparison.line_number}",
@@ -115,6 +141,28 @@ spec fn shows_history(rows: [List<Text>], aquarium: Setup, history: History) -> 
 
 spec fn shows_levels(cells: [Text], levels: [Level]) -> Bool {
   cells.size == levels.size + 3 and every i, level in levels { is_shown_as(level, cells[i + 3]) }
+}
+
+spec fn shows_comparison(cells: [Text], aquarium: Setup, comparison: Comparison) -> Bool {
+  loss = comparison.loss
+  cells.size == 7
+    and cells[1] == "{comparison.line_number}"
+    and aquarium.nutrients.get(comparison.reading.column) == cells[2]
+    and is_shown_as(comparison.estimate, cells[3])
+    and is_shown_as(comparison.reading.level, cells[4])
+    and shows_figure(cells[5], loss.mass.value(), loss.scale.value(), aquarium)
+    and if comparison.is_first {
+      cells[6] == "-"
+    } else {
+      shows_figure(cells[6], loss.mass.value() * 1440, loss.minutes.value(), aquarium)
+    }
+}
+
+spec fn shows_figure(text: Str, mass: Int, divisor: Int, aquarium: Setup) -> Bool {
+  any figure: usage.Figure {
+    text == figure.text()
+      and if divisor > 0 { usage.is_rounded(figure, mass, divisor, aquarium.volume) }
+  }
 }
 
 // The text is the nearest thousandth, and a half goes up.

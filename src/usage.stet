@@ -30,6 +30,7 @@ data Effect { stays: Integer, added: Integer, minutes: Integer, scale: Integer }
 // Returns a comparison for each reading, in replay order, and within a test as they're written.
 pub fn compare_all(history: History, start: [Level], volume: Liters) -> List<Comparison> {
   claim are_comparisons(result, history, start, volume)
+  claim if every event in history.events { event.action is not :test(_) } { result.is_empty() }
 
   var comparisons = List<Comparison>()
   for at, event in history.events {

@@ -311,3 +311,124 @@ pub proof fn steady_loss_arrives_at_reading(
 
   steady_loss_is_counted(history.events, from, at, row.reading.column, volume, origin, row.loss)
 }
+
+// Per day never divides by 0, even after a complete change.
+pub proof fn some_time_is_counted(
+  history: History,
+  logged: [Event],
+  from: Int,
+  at: Int,
+  column: Size,
+  start: [Level],
+  volume: Liters,
+) {
+  require replay.is_history_of(history, logged, start, volume), replay.has_no_repeats(logged)
+  require every event in logged { replay.is_on_the_minute(event.time) }
+  require 0 <= from < at < history.events.size
+  require tank.reads(history.events[from].action, column),
+    tank.reads(history.events[at].action, column)
+  claim counted(history.events, from, at) > 0
+
+  events = history.events
+  prove logged.has(events[from]) and logged.has(events[at])
+  prove if events[from].time == events[at].time { replay.clash(events[from], events[at]) }
+  prove events[from].time < events[at].time
+  last_minute_counts(events, from, at, at)
+}
+
+// Any change that shares a test's timestamp comes after it, so none hides the minute before it.
+proof fn last_minute_counts(events: [Event], from: Int, to: Int, test_at: Int) {
+  require replay.is_in_order(events), 0 <= from <= to <= test_at < events.size
+  require events[test_at].action is :test(_), events[from].time < events[test_at].time
+  require every event in events { replay.is_on_the_minute(event.time) }
+  claim counted(events, from, to) >= 0
+  claim if events[to].time == events[test_at].time { counted(events, from, to) > 0 }
+
+  if from < to { last_minute_counts(events, from, to - 1, test_at) }
+}
+
+// The exact figures follow the same tank as the first table. That table's level is never lower, and
+// is higher by at most 0.000000001 mg/L for each event.
+pub proof fn replay_stays_close(
+  history: History,
+  from: Int,
+  to: Int,
+  column: Size,
+  start: [Level],
+  volume: Liters,
+) {
+  require replay.is_chain(history.events, start, history.levels, volume)
+  require 0 <= from <= to < history.events.size == history.levels.size
+  require every i in from..to { not tank.reads(history.events[i].action, column) }
+  require column < replay.levels_before(from, start, history.levels).size
+
+  spec origin = tank.mass(replay.levels_before(from, start, history.levels)[column].units, volume)
+  spec exact = expected(history.events, from, to, column, volume, origin)
+  spec scale = scale_between(history.events, from, to)
+  spec levels = replay.levels_before(to, start, history.levels)
+  claim column < levels.size
+    and 0
+      <= tank.mass(levels[column].units, volume) * scale - exact
+      <= tank.mass(to - from, volume) * scale
+
+  if from < to {
+    replay_stays_close(history, from, to - 1, column, start, volume)
+    action = history.events[to - 1].action
+    before = replay.levels_before(to - 1, start, history.levels)
+    earlier_scale = scale_between(history.events, from, to - 1)
+    earlier_exact = expected(history.events, from, to - 1, column, volume, origin)
+    step_stays_close(action, before, levels, column, volume)
+    errors_add(
+      tank.mass(before[column].units, volume) * earlier_scale - earlier_exact,
+      step_error(action, before[column], levels[column], column, volume),
+      to - 1 - from,
+      volume.units,
+      earlier_scale,
+      staying(action),
+      whole(action),
+    )
+  }
+}
+
+// How much mass the replay's rounding adds at one event, multiplied by `whole(action)`.
+spec fn step_error(
+  action: Action,
+  before: Level,
+  after: Level,
+  column: Int,
+  volume: Liters,
+) -> Int {
+  tank.mass(after.units, volume) * whole(action)
+    - tank.mass(before.units, volume) * staying(action)
+    - adding(action, column, volume)
+}
+
+proof fn step_stays_close(
+  action: Action,
+  before: [Level],
+  after: [Level],
+  column: Size,
+  volume: Liters,
+) {
+  require tank.follows(action, before, after, volume),
+    column < before.size,
+    not tank.reads(action, column)
+  claim column < after.size
+    and 0
+      <= step_error(action, before[column], after[column], column, volume)
+      <= volume.units * whole(action)
+}
+
+proof fn errors_add(
+  earlier: Int,
+  step: Int,
+  count: Int,
+  unit: Int,
+  scale: Int,
+  stays: Int,
+  all: Int,
+) {
+  require count >= 0, unit > 0, scale > 0, 0 <= stays <= all
+  require 0 <= earlier <= count * unit * scale, 0 <= step <= unit * all
+  claim 0 <= earlier * stays + step * scale <= (count + 1) * unit * scale * all
+}
