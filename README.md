@@ -1,7 +1,8 @@
 # aquadose
 
 Replays an aquarium's log of doses, water changes and top-ups, and estimates each nutrient's
-concentration at full volume after every event. It ignores what plants absorb.
+concentration at full volume after every event. It ignores what plants absorb, but if you log your
+test-kit readings, it goes on from each one and shows what the tank uses.
 
     stet release -o out/aquadose
     out/aquadose examples/tank.txt examples/log.txt
@@ -52,9 +53,45 @@ Each line has a date, a time and an event:
 | `dose AMOUNT FERTILIZER` | `g` of a powder, or `mL` of a liquid |
 | `change AMOUNT WATER` | `%` of the tank, or `L` |
 | `top-up AMOUNT` | `L` of pure water, and it may be left out |
+| `test NUTRIENT AMOUNT, ...` | `mg/L` or `ppm`, from 0 to 1,000,000 |
 
-Lines may be in any order. They're replayed by time, and a water change goes before a dose with the
-same timestamp. In both files, a comment begins with a `#` that starts the line or stands alone.
+Lines may be in any order. They're replayed by time, and at one timestamp the tests come first, then
+the water changes, and then the rest. In both files, a comment begins with a `#` that starts the
+line or stands alone.
+
+## Tests, and what the tank uses
+
+    2027-01-10 09:00 test NO3 12 mg/L, K 8 ppm
+
+A test lists one or more of the tracked nutrients, as the `start` line does. Each of those levels
+becomes its reading, and the replay goes on from there. A nutrient can be read only once at one
+timestamp.
+
+If the log has a test, a second table follows the first. For this log:
+
+    2027-01-03 09:00 test NO3 12 mg/L
+    2027-01-03 09:00 change 50% tap
+    2027-01-04 09:00 dose 1.5 g KNO3
+    2027-01-10 09:00 test NO3 9 mg/L
+
+the report ends with:
+
+    Readings in mg/L, against the estimate just before each
+
+    Time              Line  Nutrient  Estimate  Reading    Used  Per day
+    2027-01-03 09:00     1  NO3         10.000   12.000  -2.000        -
+    2027-01-10 09:00     4  NO3         16.163    9.000   7.163    1.023
+
+    NO3: average use 1.023 mg/L per day
+
+- Used is Estimate minus Reading. It's negative if the tank gained, as from fish food.
+- Per day is the steady daily loss, since that nutrient's previous reading, that explains Used. A
+  water change hides part of what was lost before it, so it multiplies the days counted so far by
+  the share of the water that stays: 4 days, a 50% change and 3 more days count as 5.
+- A nutrient that was read twice or more gets an average. That's its total Used over its total
+  counted days, leaving out its first reading.
+
+The first table never subtracts this use.
 
 ## Mistakes
 
@@ -71,6 +108,8 @@ quietly with 141.
 
 ## Limits
 
+- A reading is taken to be at full volume, so test after topping up.
+- A test that's made after a change or a dose needs a later timestamp, or it's replayed before them.
 - A water change is taken to start and end at full volume. If the tank was low, the estimate can be
   off either way.
 - A nutrient that's left off a water or a fertilizer counts as 0, so forgetting one makes the
@@ -90,23 +129,35 @@ Proved about reading the files:
 - If the tank file is accepted, the volume, the starting levels and each fertilizer and water are
   what its lines say. Each amount goes to its own nutrient, and one that isn't listed is 0.
 - Each line of the log becomes one event, with that line's time and amount, and the contents of the
-  fertilizer or water that it names.
+  fertilizer or water that it names. A test has the readings that it lists, in their written order.
 - The lines of the log that are refused are just those that can't be read, have an unknown name or
-  the wrong unit, or have an amount that isn't above 0 or is more than the whole tank. Each is
-  refused under its own number.
+  the wrong unit, or have an amount that isn't above 0 or is more than the whole tank. For a test,
+  they're those that list nothing, have a reading outside its range, or list a nutrient that's
+  untracked or was already read at that timestamp. Each is refused under its own number.
 
 Proved about the replay:
 - A dose adds its nutrient mass, and never lowers a level. A water change swaps just its share, and
   leaves each level between the old water's and the new. Each result is exact, or rounded up by less
   than 0.000000001 mg/L.
 - A top-up leaves every level as it was.
-- Each event is applied once, in time order. At one timestamp the water changes come first, in their
-  written order, and then the doses and top-ups in theirs.
+- A test sets each level that it lists to its reading, and leaves the others as they were.
+- Each event is applied once, in time order. At one timestamp the tests come first, then the water
+  changes, and then the doses and top-ups, each in their written order. So a reading never wipes out
+  a dose or a change that shares its timestamp.
 - The replay stops at the first dose that takes a level above 1,000,000 mg/L, and at nothing else.
 
+Proved about what the tank uses:
+- Each reading is compared once, in replay order. Its Estimate is the replay's level just before it.
+- Used, the counted days and their totals are exact. The estimate that Used comes from is below the
+  replay's by at most 0.000000001 mg/L for each event since the previous reading, and never above.
+- Taking the unrounded Per day steadily out of the tank since the previous reading, through the same
+  doses and changes, arrives exactly at the reading. The counted days are always above 0.
+- The second table's rows show those figures to three places, with a half going away from zero.
+
 Proved about the whole command:
-- The table is made from that replay, of those two files. It has a row for each event, with its line
-  number, its words and the levels after it, rounded to three places with a half going up.
+- The first table is made from that replay, of those two files. It has a row for each event, with
+  its line number, its words (for a test, see below) and the levels after it, rounded to three
+  places with a half going up. If the log has no test, nothing follows it.
 - If a mistake is found, nothing is printed on standard output and the exit code is 1. Apart from
   `--help`, an exit code of 0 means that the whole report was printed.
 
@@ -114,7 +165,9 @@ The proofs stop here, and the rest is only tested:
 - That a valid tank file is accepted, and which lines of a bad one are reported. The check for
   repeats and unknown nutrients is proved, but only once the lines have been read.
 - The command line, the wording of the messages and printing them, and exit codes 2, 3 and 141.
-- How each unit is spelled, the report's title and timestamps, and lining up its columns.
+- How each unit is spelled, the report's titles and timestamps, and lining up its columns.
+- The words in a test's row, adding the second table to the report, the lines of averages, and that
+  no zero has a minus sign.
 
 The claims use Stet's own library to say what a written number, date or time means. They're about
 runs that finish, so they don't rule out a crash or running out of memory. A few overflows and
@@ -122,4 +175,4 @@ indexes are checked as the program runs, as are a few assumptions in the code, a
 would stop it before it showed a level.
 
 The whole command is also compared with a separate model on generated tanks and logs, and run on a
-log of 300,000 events and on a full disk.
+log of 300,000 events, on one of 100,000 readings and on a full disk.
