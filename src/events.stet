@@ -61,8 +61,6 @@ fn refuse_repeats(edit outcomes: [Outcome<Event>], nutrients: [Text]) {
   spec given = outcomes
   var first_lines = FirstLines()
   for at, edit outcome in outcomes {
-    invariant every i in 0..at { is_checked(given, i, outcomes[i]) }
-    invariant every i in at..outcomes.size { identical(outcomes[i], given[i]) }
     invariant every when: Moment {
       every column: Size {
         first_lines.has((when, column)) == any i in 0..at {

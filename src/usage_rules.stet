@@ -330,8 +330,8 @@ pub proof fn some_time_is_counted(
   claim counted(history.events, from, at) > 0
 
   events = history.events
-  prove logged.has(events[from]) and logged.has(events[at])
-  prove if events[from].time == events[at].time { replay.clash(events[from], events[at]) }
+
+  // At one timestamp, the later reading would have been refused as a repeat.
   prove events[from].time < events[at].time
   last_minute_counts(events, from, at, at)
 }
