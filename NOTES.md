@@ -1,7 +1,10 @@
 # Notes
 
 ## Open questions
-None.
+- Should a repeating dose go before a water change or a test that's written below it and shares its
+  timestamp? The ticket says that it "takes its turn by its line's place in the log", but there that
+  would break rules 4 and 6, and show too low a level. So each time goes just where it would if it
+  were typed out at that line, by the order under "Other rules". That goes for top-ups too.
 
 ## Rules that must always hold
 1. A dose adds all of its nutrient mass, and never lowers a level.
@@ -16,6 +19,9 @@ None.
    that shares its timestamp.
 7. Taking the unrounded Per day steadily out of the tank since the previous reading, through the
    same doses and changes, arrives at the reading.
+8. A repeating line's event happens exactly once on each of its days, and on no other.
+9. A repeating line that's a mistake is reported just once, with its line, and then no levels are
+   shown.
 
 ## Other rules
 - A dose, a change or a top-up of 0 is an impossible amount, as is one larger than the tank. A
@@ -31,7 +37,9 @@ None.
   unless they're tests.
 - A test that repeats a nutrient at one timestamp is reported along with the log's other mistakes,
   even if the two readings agree. The earlier line counts if it can be read, even if it's a repeat
-  itself.
+  itself. A test with `every ... until ...` can't be read, so it doesn't count.
+- In `every N days until DATE`, the words are in lower case, N may have leading zeros, and `day` and
+  `days` both go with any N.
 - A number may have a decimal point, with nothing but zeros after six places. Commas and exponents
   are refused.
 - Names have to match exactly, including their case. A fertilizer's or a water's can have spaces,
