@@ -2,13 +2,14 @@
 import time
 import ./quantity { Quantity }
 import ./replay { Event }
+import ./routine { DaysApart, Entry, Routine, are_times_of, expand, max_times }
 import ./setup { Setup }
 import ./source { Mistake, Outcome, Problem }
 import ./tank { Action, Amount, Liters, Reading, Share }
 
 part events_rules
 
-// Returns the events in the order in which they're written.
+// Returns the events in the order of their lines, and a repeating line's in time order.
 pub fn read(input: [u8], aquarium: Setup) -> List<Event> {
   claim if succeeds {
     are_events_of(input, aquarium, result) and replay.is_as_written(result)
@@ -30,7 +31,7 @@ pub fn read(input: [u8], aquarium: Setup) -> List<Event> {
   claim if fails source.Rejected(e) { are_problems_of(input, aquarium, e.problems) }
 
   lines = source.lines(input)
-  var outcomes = source.parse_each(lines, (number, text) => parse_event(number, text, aquarium))
+  var outcomes = source.parse_each(lines, (number, text) => parse_entry(number, text, aquarium))
   spec parsed = outcomes
   prove every i, line in lines { is_outcome_of(line, aquarium, parsed[i]) }
   refuse_repeats(edit outcomes, aquarium.nutrients)
@@ -43,19 +44,19 @@ pub fn read(input: [u8], aquarium: Setup) -> List<Event> {
   } by {
     prove every earlier in 0..at {
       repeats(line, lines[earlier], aquarium)
-        == (parsed[at] is :parsed(event)
+        == (parsed[at] is :parsed(entry)
           and parsed[earlier] is :parsed(other)
-          and replay.clash(event, other))
+          and replay.clash(entry.event, other.event))
     } by {
       repeats_if_events_clash(line, lines[earlier], aquarium, parsed[at], parsed[earlier])
     }
   }
 
-  source.gather(outcomes)
+  expand(source.gather(outcomes))
 }
 
 // Refuses each test that lists a nutrient which an earlier line has read at the same timestamp.
-fn refuse_repeats(edit outcomes: [Outcome<Event>], nutrients: [Text]) {
+fn refuse_repeats(edit outcomes: [Outcome<Entry>], nutrients: [Text]) {
   claim every at in 0..outcomes.size { is_checked(old outcomes, at, outcomes[at]) }
 
   spec given = outcomes
@@ -64,14 +65,16 @@ fn refuse_repeats(edit outcomes: [Outcome<Event>], nutrients: [Text]) {
     invariant every when: Moment {
       every column: Size {
         first_lines.has((when, column)) == any i in 0..at {
-          given[i] is :parsed(done) and done.time == when and tank.reads(done.action, column)
+          given[i] is :parsed(done)
+            and done.event.time == when
+            and tank.reads(done.event.action, column)
         }
       }
     }
 
-    :parsed(event) = outcome else continue
-    problem = repeat_in(event, first_lines, nutrients)
-    note_readings(edit first_lines, event)
+    :parsed(entry) = outcome else continue
+    problem = repeat_in(entry.event, first_lines, nutrients)
+    note_readings(edit first_lines, entry.event)
     if problem is some(repeat) { outcome = :refused(repeat) }
   }
 }
@@ -118,24 +121,32 @@ fn note_readings(edit first_lines: FirstLines, event: Event) {
   }
 }
 
-fn parse_event(line_number: Int, text: Str, aquarium: Setup) -> Event {
+fn parse_entry(line_number: Int, text: Str, aquarium: Setup) -> Entry {
   claim if succeeds {
-    result.line_number == line_number and records(text, aquarium, result)
+    result.event.line_number == line_number and records(text, aquarium, result)
   }
 
-  claim if succeeds { replay.is_on_the_minute(result.time) }
+  claim if succeeds { replay.is_on_the_minute(result.event.time) }
 
   // No valid line is refused.
-  claim if any event: Event { records(text, aquarium, event) } { succeeds }
+  claim if any entry: Entry { records(text, aquarium, entry) } { succeeds }
 
   (date, after_date) = first_word(text)
-  (clock, words) = first_word(after_date)
-  when = parse_timestamp(date, clock)
+  (clock, after_clock) = first_word(after_date)
+  day = parse_date(date)
+  when = day.at(parse_clock(clock))
+  (routine, words) = parse_routine(after_clock, day)
   action = match first_word(words) {
     ("dose", details) => parse_dose(details, aquarium)
     ("change", details) => parse_change(details, aquarium)
     ("top-up", details) => parse_top_up(details, aquarium.volume)
+    ("test", _) if routine is not none => fail Mistake {
+      message: "a test can't repeat, since each reading has to be measured",
+    }
     ("test", details) => :test(parse_readings(details, aquarium.nutrients))
+    _ if routine is not none => fail Mistake {
+      message: "expected dose, change or top-up after the last date",
+    }
     else => fail Mistake { message: "expected test, dose, change or top-up after the time" }
   }
 
@@ -145,7 +156,7 @@ fn parse_event(line_number: Int, text: Str, aquarium: Setup) -> Event {
     words
   }
 
-  Event { time: when, line_number, description, action }
+  Entry { event: Event { time: when, line_number, description, action }, routine }
 }
 
 fn first_word(text: Str) -> (Str, Str) {
@@ -153,19 +164,47 @@ fn first_word(text: Str) -> (Str, Str) {
   (word, rest else "")
 }
 
-// The time is required, since guessing one could put a dose on the wrong side of a water change.
-fn parse_timestamp(date: Str, clock: Str) -> Moment {
-  claim if timestamp(date, clock) is some(moment) { succeeds and result == moment } else { fails }
-  claim if succeeds { replay.is_on_the_minute(result) }
-
-  day = time.Date.parse(date)
+fn parse_date(date: Str) -> time.Date {
+  time.Date.parse(date)
     else fail Mistake { message: "expected a real date as YYYY-MM-DD, but found \"{date}\"" }
+}
+
+// The time is required, since guessing one could put a dose on the wrong side of a water change.
+fn parse_clock(clock: Str) -> time.TimeOfDay {
   if clock.size == "HH:MM".size and time.TimeOfDay.parse(clock) is some(time_of_day) {
-    return day.at(time_of_day)
+    return time_of_day
   }
 
   fail Mistake { message: "expected a time from 00:00 to 23:59 after the date" }
 }
+
+// Reads `every N days until DATE` if `text` begins with `every`, and returns what follows it too.
+fn parse_routine(text: Str, first_day: time.Date) -> (Routine?, Str) {
+  ("every", after_every) = first_word(text) else return (none, text)
+  (digits, after_digits) = first_word(after_every)
+  days_apart = parse_days_apart(digits)
+    else fail Mistake { message: `expected a number from 1 to 365 after "every", in digits alone` }
+  ("day" | "days", after_days) = first_word(after_digits)
+    else fail Mistake { message: "expected \"days\" after \"every {digits}\"" }
+  ("until", after_until) = first_word(after_days)
+    else fail Mistake { message: `expected "until" and a date after the number of days` }
+  (date, words) = first_word(after_until)
+  last_day = parse_date(date)
+  span = Size.of(time.days_between(first_day, last_day))
+    else fail Mistake { message: "{last_day} is before the line's own date, {first_day}" }
+
+  routine = Routine { days_apart, span }
+  if routine.times() > max_times {
+    fail Mistake {
+      message: "this would happen {routine.times().with_commas()} times, "
+        + "and the limit is {max_times.with_commas()}: is a year mistyped?",
+    }
+  }
+
+  (routine, words)
+}
+
+fn parse_days_apart(digits: Str) -> DaysApart? { DaysApart.of(try digits.parse_digits(10)) }
 
 fn parse_dose(details: Str, aquarium: Setup) -> Action {
   claim if succeeds { is_dose(details, aquarium, result) }

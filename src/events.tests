@@ -164,3 +164,79 @@ test "a tank file with no fertilizers says so" {
   expected = source.Rejected { problems: [source.Problem { line_number: 1, message }] }
   expect read("2027-01-04 09:00 dose 1 g KNO3", bare) fails rejected and rejected == expected
 }
+
+test "a repeating line has its own number, words and action each time" {
+  words = each("dose 1.5 g KNO3", "change 25% tap", "top-up 2 L", "top-up")
+  how_often = each("7 days", "7 day", "007  days")
+  once = events_in("\n2027-01-04 09:00 {words}")[0]
+  expect events_in("\n2027-01-04 09:00 every {how_often} until 2027-01-18 {words} # weekly")
+    == [0, 7, 14].map(days => Event { ..once, time: once.time + 24h * days })
+}
+
+test "the days between two times are from 1 to 365, in digits alone" {
+  for number in ["1", "365"] {
+    expect problem_with("every {number} days until 2027-02-01 top-up") == ""
+  }
+
+  for number in ["", "0", "366", "+7", "-7", "7.0", "1_0", "7days", "two", "٧", "9".repeat(30)] {
+    expect problem_with("every {number} days until 2027-02-01 top-up")
+      == `1: expected a number from 1 to 365 after "every", in digits alone`
+  }
+}
+
+test "a routine needs all of its words, and a real date" {
+  for words in ["every 7", "every 7 until 2027-02-01", "every 7 weeks until 2027-02-01"] {
+    expect problem_with("{words} top-up") == `1: expected "days" after "every 7"`
+  }
+
+  for words in ["", "2027-02-01", "to 2027-02-01"] {
+    expect problem_with("every 7 days {words} top-up")
+      == `1: expected "until" and a date after the number of days`
+  }
+
+  for date in ["", "top-up", "2027-02-29", "2027-2-1", "2027-02-01T09:00"] {
+    expect problem_with("every 7 days until {date}")
+      == "1: expected a real date as YYYY-MM-DD, but found \"{date}\""
+  }
+}
+
+test "a routine may end on its own date, but not before" {
+  expect events_in("9999-12-31 23:59 every 365 days until 9999-12-31 top-up").size == 1
+  expect events_in("0000-01-01 00:00 every 1 day until 0000-01-01 top-up").size == 1
+  expect problem_with("every 7 days until 2027-01-03 top-up")
+    == "1: 2027-01-03 is before the line's own date, 2027-01-04"
+}
+
+test "a line may happen 1,000 times, and no more" {
+  (days, last_allowed, too_late) =
+    each((1, "2029-09-26", "2029-09-27"), (7, "2046-03-01", "2046-03-02"))
+  line = "2027-01-01 08:00 every {days} days until"
+  expect events_in("{line} {last_allowed} top-up").size == 1000
+  expect problems_in("{line} {too_late} top-up")
+    == "1: this would happen 1,001 times, and the limit is 1,000: is a year mistyped?"
+}
+
+test "only a dose, a change or a top-up can repeat" {
+  expect problem_with("every 7 days until 2027-01-04 test K 1 ppm")
+    == "1: a test can't repeat, since each reading has to be measured"
+  for words in ["", "09:00 top-up", "every 2 days until 2027-02-01 top-up"] {
+    expect problem_with("every 7 days until 2027-02-01 {words}")
+      == "1: expected dose, change or top-up after the last date"
+  }
+}
+
+test "a repeating line is reported just once, however much is wrong with it" {
+  expect problems_in("""
+    2027-01-04 09:00 every 1 day until 2027-03-01 change 5% rain
+    2027-01-04 09:00 every 1 day until 2027-03-01 dose 0 g KNO3
+    0000-01-01 09:00 every 1 day until 9999-12-31 change 0% rain
+    2027-01-04 09:00 every 1 day until 2027-03-01 test K 1 ppm
+    2027-01-04 09:00 test K 1 ppm
+    """)
+    == """
+      1: unknown water "rain" (the tank file has tap)
+      2: impossible amount 0 g: it has to be more than 0
+      3: this would happen 3,652,425 times, and the limit is 1,000: is a year mistyped?
+      4: a test can't repeat, since each reading has to be measured
+      """
+}

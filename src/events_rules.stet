@@ -1,13 +1,20 @@
 // What a log means, in the terms that events' claims use. None of this is ever run.
 part of events
 
-// There's one event for each line that isn't blank or a comment, and it's what that line records.
+// Each line's event happens once each time that it's due, and nothing else happens.
 pub spec fn are_events_of(input: [u8], aquarium: Setup, events: [Event]) -> Bool {
+  replay.is_as_written(events) and any entries: List<Entry> {
+    are_entries_of(input, aquarium, entries) and are_times_of(entries, events)
+  }
+}
+
+// There's one entry for each line that isn't blank or a comment, and it's what that line records.
+spec fn are_entries_of(input: [u8], aquarium: Setup, entries: [Entry]) -> Bool {
   lines = source.lines(input)
-  events.size == lines.size and every i, line in lines {
-    events[i].line_number == line.number
+  entries.size == lines.size and every i, line in lines {
+    entries[i].event.line_number == line.number
       and line.words() is some(text)
-      and records(text, aquarium, events[i])
+      and records(text, aquarium, entries[i])
   }
 }
 
@@ -33,45 +40,45 @@ spec fn is_accepted(lines: [source.Line], at: Int, aquarium: Setup) -> Bool {
 
 // Each line is valid by itself, and both read some nutrient at the same timestamp.
 spec fn repeats(line: source.Line, earlier: source.Line, aquarium: Setup) -> Bool {
-  line.words() is some(text) and earlier.words() is some(earlier_text) and any event: Event {
-    any other: Event {
-      records(text, aquarium, event)
+  line.words() is some(text) and earlier.words() is some(earlier_text) and any entry: Entry {
+    any other: Entry {
+      records(text, aquarium, entry)
         and records(earlier_text, aquarium, other)
-        and replay.clash(event, other)
+        and replay.clash(entry.event, other.event)
     }
   }
 }
 
 // `checked` is the outcome at `at`, or a refusal of its line if it clashes with an earlier one.
-spec fn is_checked(outcomes: [Outcome<Event>], at: Int, checked: Outcome<Event>) -> Bool {
+spec fn is_checked(outcomes: [Outcome<Entry>], at: Int, checked: Outcome<Entry>) -> Bool {
   0 <= at < outcomes.size
-    and if outcomes[at] is :parsed(event) and any earlier in 0..at {
-      outcomes[earlier] is :parsed(other) and replay.clash(event, other)
+    and if outcomes[at] is :parsed(entry) and any earlier in 0..at {
+      outcomes[earlier] is :parsed(other) and replay.clash(entry.event, other.event)
     } {
-      checked is :refused(problem) and problem.line_number == event.line_number
+      checked is :refused(problem) and problem.line_number == entry.event.line_number
     } else {
       identical(checked, outcomes[at])
     }
 }
 
-spec fn is_outcome_of(line: source.Line, aquarium: Setup, outcome: Outcome<Event>) -> Bool {
+spec fn is_outcome_of(line: source.Line, aquarium: Setup, outcome: Outcome<Entry>) -> Bool {
   match outcome {
-    :parsed(event) => event.line_number == line.number
+    :parsed(entry) => entry.event.line_number == line.number
       and line.words() is some(text)
-      and records(text, aquarium, event)
+      and records(text, aquarium, entry)
     :refused(problem) => problem.line_number == line.number and not is_valid(line, aquarium)
   }
 }
 
 // A line leaves no choice of when its event is, or of which nutrients it reads.
-proof fn records_agree(text: Str, aquarium: Setup, a: Event, b: Event) {
+proof fn records_agree(text: Str, aquarium: Setup, a: Entry, b: Entry) {
   about records(text, aquarium, a), records(text, aquarium, b)
 
   require records(text, aquarium, a), records(text, aquarium, b)
 
-  claim a.time == b.time
-  claim (a.action is :test(_)) == (b.action is :test(_))
-  claim if a.action is :test(readings) and b.action is :test(others) {
+  claim a.event.time == b.event.time
+  claim (a.event.action is :test(_)) == (b.event.action is :test(_))
+  claim if a.event.action is :test(readings) and b.event.action is :test(others) {
     readings.size == others.size
       and every i, reading in readings { reading.column == others[i].column }
   }
@@ -81,33 +88,38 @@ proof fn repeats_if_events_clash(
   line: source.Line,
   earlier: source.Line,
   aquarium: Setup,
-  outcome: Outcome<Event>,
-  earlier_outcome: Outcome<Event>,
+  outcome: Outcome<Entry>,
+  earlier_outcome: Outcome<Entry>,
 ) {
   require is_outcome_of(line, aquarium, outcome), is_outcome_of(earlier, aquarium, earlier_outcome)
   claim repeats(line, earlier, aquarium)
-    == (outcome is :parsed(event)
+    == (outcome is :parsed(entry)
       and earlier_outcome is :parsed(other)
-      and replay.clash(event, other))
+      and replay.clash(entry.event, other.event))
 }
 
 spec fn is_valid(line: source.Line, aquarium: Setup) -> Bool {
-  line.words() is some(text) and any event: Event { records(text, aquarium, event) }
+  line.words() is some(text) and any entry: Entry { records(text, aquarium, entry) }
 }
 
-// What a line of the log means: a date, a time, a verb and its details, with a space between each.
-spec fn records(text: Str, aquarium: Setup, event: Event) -> Bool {
+// What a line of the log means: a date, a time, perhaps a routine, and then a verb and its details,
+// with a space between each.
+spec fn records(text: Str, aquarium: Setup, entry: Entry) -> Bool {
   opaque
 
-  words = tail(tail(text))
+  event = entry.event
+  words = after_routine(tail(tail(text)))
   details = tail(words)
   timestamp(head(text), head(tail(text))) == event.time
+    and date_in(head(text)) is some(first_day)
+    and has_routine(tail(tail(text)), first_day, entry.routine)
     and (head(words) == "test" or event.description == words)
     and match head(words) {
       "dose" => is_dose(details, aquarium, event.action)
       "change" => is_change(details, aquarium, event.action)
       "top-up" => is_top_up(details, aquarium.volume, event.action)
-      "test" => event.action is :test(readings)
+      "test" => entry.routine is none
+        and event.action is :test(readings)
         and are_readings(details, aquarium.nutrients, readings)
         and event.description == describe_test(readings, aquarium.nutrients)
       else => false
@@ -117,9 +129,32 @@ spec fn records(text: Str, aquarium: Setup, event: Event) -> Bool {
 spec fn head(text: Str) -> Str { text.cut(' ').0 }
 spec fn tail(text: Str) -> Str { text.cut(' ').1 else "" }
 
+spec fn date_in(word: Str) -> time.Date? {
+  if word.size == 10 { time.Date.parse(word) } else { none }
+}
+
 spec fn timestamp(date: Str, clock: Str) -> Moment? {
-  if date.size != 10 or clock.size != 5 { return none }
-  (try time.Date.parse(date)).at(try time.TimeOfDay.parse(clock))
+  if clock.size != 5 { return none }
+  (try date_in(date)).at(try time.TimeOfDay.parse(clock))
+}
+
+// A routine is five words, `every N days until DATE`, and its 1,001st day would be after DATE.
+spec fn has_routine(text: Str, first_day: time.Date, found: Routine?) -> Bool {
+  routine = found else return head(text) != "every"
+  digits = head(tail(text))
+  unit = head(tail(tail(text)))
+  ending = tail(tail(tail(text)))
+  head(text) == "every"
+    and digits.bytes.parse_digits(10) == routine.days_apart
+    and (unit == "days" or unit == "day")
+    and head(ending) == "until"
+    and date_in(head(tail(ending))) is some(last_day)
+    and routine.span == last_day.day_number() - first_day.day_number()
+    and routine.span < 1000 * routine.days_apart
+}
+
+spec fn after_routine(text: Str) -> Str {
+  if head(text) == "every" { tail(tail(tail(tail(tail(text))))) } else { text }
 }
 
 // A dose has the written amount, in the named fertilizer's own unit, and that one's contents.

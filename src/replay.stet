@@ -91,10 +91,14 @@ pub spec fn is_in_order(events: [Event]) -> Bool {
   }
 }
 
-// The events are in the order of their lines, and no line has two.
+// The events are in the order of their lines, and then of their times. No line has two at once.
 pub spec fn is_as_written(events: [Event]) -> Bool {
   every later in 0..events.size {
-    every earlier in 0..later { events[earlier].line_number < events[later].line_number }
+    every earlier in 0..later {
+      events[earlier].line_number < events[later].line_number
+        or (events[earlier].line_number == events[later].line_number
+          and events[earlier].time < events[later].time)
+    }
   }
 }
 

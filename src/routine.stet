@@ -33,3 +33,28 @@ fn add_events(edit events: List<Event>, take entry: Entry) {
 
   events.push(event)
 }
+
+// An entry is due at its own timestamp, and with a routine, every N days from then until DATE.
+spec fn is_due(entry: Entry, when: Moment) -> Bool {
+  routine = entry.routine else return when == entry.event.time
+  waited = when.micros() - entry.event.time.micros()
+  day = 86_400_000_000
+  0 <= waited <= routine.span * day and waited % (routine.days_apart * day) == 0
+}
+
+// It's the entry's event in all but its time, which is one when the entry is due.
+spec fn is_time_of(entry: Entry, event: Event) -> Bool {
+  is_due(entry, event.time) and identical(event, Event { ..entry.event, time: event.time })
+}
+
+// Each entry has an event whenever it's due, and there are no others.
+pub spec fn are_times_of(entries: [Entry], events: [Event]) -> Bool {
+  every event in events {
+    any entry in entries { is_time_of(entry, event) }
+  }
+    and every entry in entries {
+      every event: Event {
+        if is_time_of(entry, event) { events.has(event) }
+      }
+    }
+}
