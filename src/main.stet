@@ -28,6 +28,7 @@ import ./source { Problem }
 //   2027-01-10 09:00 test NO3 12 mg/L, K 8 ppm
 //   2027-01-10 10:00 change 50% tap
 //   2027-01-17 10:00 change 30 L RO
+//   2027-01-18 09:00 every 7 days until 2027-03-29 dose 1.5 g KNO3
 data Options {
   tank: cli.File,  // the volume, starting levels, fertilizers and waters
   log: cli.File,   // the doses, water changes, top-ups and tests
