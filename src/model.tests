@@ -4,14 +4,30 @@ import random
 import server/scenarios { CommandResult, run_command }
 import ./main
 
-// With so few timestamps, many events share one.
-table When      | text: Str          | minute: Int {
-  new_years_eve | "2026-12-31 23:59" | -1
-  midnight      | "2027-01-01 00:00" | 0
-  minute_later  | "2027-01-01 00:01" | 1
-  week_later    | "2027-01-08 09:00" | 10_620
-  far_future    | "9999-01-01 00:00" | 4_192_866_720
+// With so few timestamps, many events share one. A routine from `morning` can land on `week_later`.
+table When      | year: Int | month: Int | day: Int | clock: Str | minute: Int {
+  new_years_eve | 2026      | 12         | 31       | "23:59"    | -1
+  midnight      | 2027      | 1          | 1        | "00:00"    | 0
+  minute_later  | 2027      | 1          | 1        | "00:01"    | 1
+  morning       | 2027      | 1          | 1        | "09:00"    | 540
+  week_later    | 2027      | 1          | 8        | "09:00"    | 10_620
+  far_future    | 9999      | 1          | 1        | "00:00"    | 4_192_866_720
 }
+
+// So few days never reach past January.
+type Days = Int where 0 <= it <= 10
+
+fn When.date_after(self, days: Days) -> Text {
+  (year, month, day) = if @day + days > 31 {
+    (@year + 1, 1, @day + days - 31)
+  } else {
+    (@year, @month, @day + days)
+  }
+
+  "{year}-{month.zero_pad(2)}-{day.zero_pad(2)}"
+}
+
+fn When.text_after(self, days: Days) -> Text { "{@date_after(days)} {@clock}" }
 
 // Names that are alike, and one that's both a fertilizer and a water, would show a wrong lookup.
 const fertilizer_names: List<Text> = ["KNO3", "Mix", "Mix #2", "kno3"]
@@ -110,9 +126,12 @@ type Step =
   | top_up(Positive)
   | test(Contents)
 
-data Entry { when: When, step: Step }
+// The last day is counted from the line's own date.
+data Habit { days_apart: Days, last_day: Days } where days_apart > 0
 
-// Leaves out the readings that would be mistakes, and any test that then has none.
+data Entry { when: When, step: Step, habit: Habit? = none }
+
+// Leaves out the readings that would be mistakes, any test that then has none, and a test's habit.
 fn without_mistakes(entries: [Entry], tank: Tank) -> List<Entry> {
   var kept = List<Entry>(), seen = Set<(When, Nutrient)>()
   for entry in entries {
@@ -143,9 +162,9 @@ fn Step.amount(self, tank: Tank) -> Int {
   }
 }
 
-fn Entry.line(self, tank: Tank) -> Text {
+fn Entry.words(self, tank: Tank) -> Text {
   amount = written(@step.amount(tank))
-  "{@when.text} " + match @step {
+  match @step {
     :dose(_, choice) => {
       i = choice % tank.fertilizers.size
       "dose {amount} {if tank.fertilizers[i].is_liquid { "mL" } else { "g" }} {fertilizer_names[i]}"
@@ -157,10 +176,16 @@ fn Entry.line(self, tank: Tank) -> Text {
   }
 }
 
-// Returns the entry's time and event, as the first table shows them.
+fn Entry.line(self, tank: Tank) -> Text {
+  routine =
+    @habit.map(habit => " every {habit.days_apart} days until {@when.date_after(habit.last_day)}")
+  "{@when.text_after(0)}{routine else ""} {@words(tank)}"
+}
+
+// Returns the entry's event, as the first table shows it.
 fn Entry.shown(self, tank: Tank) -> Text {
-  :test(contents) = @step else return @line(tank)
-  "{@when.text} test {contents.keys().map(nutrient => nutrient.symbol).join(", ")}"
+  :test(contents) = @step else return @words(tank)
+  "test {contents.keys().map(nutrient => nutrient.symbol).join(", ")}"
 }
 
 fn run_on(tank: Tank, lines: [Text]) -> CommandResult {
@@ -203,14 +228,34 @@ fn mass_after(step: Step, mass: F64, nutrient: Nutrient, tank: Tank) -> F64 {
   }
 }
 
-fn replay_order(entries: [Entry]) -> List<Int> {
-  var order = List<Int>()
-  for when in When.all {
+// One time that the entry at `index` happens.
+data Turn { index: Int, minute: Int, timestamp: Text }
+
+// Goes through the calendar a day at a time.
+fn turns_of(entries: [Entry]) -> List<Turn> {
+  var turns = List<Turn>()
+  for index, entry in entries {
+    habit = entry.habit else Habit { days_apart: 1, last_day: 0 }
+    for day in 0..=habit.last_day {
+      if day % habit.days_apart != 0 { continue }
+      minute = entry.when.minute + day * 1440
+      turns.push(Turn { index, minute, timestamp: entry.when.text_after(day) })
+    }
+  }
+
+  turns
+}
+
+fn replay_order(entries: [Entry]) -> List<Turn> {
+  turns = turns_of(entries)
+  var order = List<Turn>()
+  for minute in Set.of(turns.map(turn => turn.minute)).keys().sorted() {
     for wanted in [(true, false), (false, true), (false, false)] {
-      for i, entry in entries {
-        is_test = entry.step is :test(_)
-        is_change = entry.step is :percent_change(_, _) | :liter_change(_, _)
-        if entry.when == when and (is_test, is_change) == wanted { order.push(i) }
+      for turn in turns {
+        step = entries[turn.index].step
+        is_test = step is :test(_)
+        is_change = step is :percent_change(_, _) | :liter_change(_, _)
+        if turn.minute == minute and (is_test, is_change) == wanted { order.push(turn) }
       }
     }
   }
@@ -230,7 +275,8 @@ test "the report matches the model" (tank: Tank, drawn: List<Entry>) with scenar
 
   lines = outcome.stdout.lines()
   expect lines[0].contains("({written(tank.volume.millionths())} L)")
-  expect_usage(lines[4 + entries.size..], tank, entries)
+  turns = replay_order(entries)
+  expect_usage(lines[4 + turns.size..], tank, entries)
 
   nutrients = tank.start.keys()
   expect lines[2].words().list()[3..] == nutrients.map(nutrient => nutrient.symbol)
@@ -239,14 +285,16 @@ test "the report matches the model" (tank: Tank, drawn: List<Entry>) with scenar
   var masses = nutrients.map(nutrient => content_of(tank.start, nutrient) * volume)
   expect_levels(lines[3], masses, volume)
 
-  for position, i in replay_order(entries) {
+  for position, turn in turns {
+    entry = entries[turn.index]
     for column, nutrient in nutrients {
-      masses[column] = mass_after(entries[i].step, masses[column], nutrient, tank)
+      masses[column] = mass_after(entry.step, masses[column], nutrient, tank)
     }
 
     cells = lines[4 + position].words().list()
-    expect cells[2] == "{i + 1}"
-    expect (cells[..2] + cells[3..cells.size - nutrients.size]).join(" ") == entries[i].shown(tank)
+    expect cells[2] == "{turn.index + 1}"
+    expect (cells[..2] + cells[3..cells.size - nutrients.size]).join(" ")
+      == "{turn.timestamp} {entry.shown(tank)}"
     expect_levels(lines[4 + position], masses, volume)
   }
 }
@@ -280,10 +328,10 @@ fn expect_usage(lines: [Str], tank: Tank, entries: [Entry]) {
     nutrient => (nutrient, Tally { mass: content_of(tank.start, nutrient) * volume }),
   )
   var minute = 0, next = if entries.any(entry => entry.step is :test(_)) { 4 } else { 0 }
-  for i in replay_order(entries) {
-    entry = entries[i]
-    waited = F64(entry.when.minute - minute) / 1440.0
-    minute = entry.when.minute
+  for turn in replay_order(entries) {
+    entry = entries[turn.index]
+    waited = F64(turn.minute - minute) / 1440.0
+    minute = turn.minute
     for _, edit tally in tallies {
       tally.days = tally.days.map(days => (days + waited) * share_that_stays(entry.step, tank))
     }
@@ -291,7 +339,7 @@ fn expect_usage(lines: [Str], tank: Tank, entries: [Entry]) {
     if entry.step is :test(contents) {
       for nutrient, _ in contents {
         cells = lines[next].words().list()
-        expect cells[..4].join(" ") == "{entry.when.text} {i + 1} {nutrient.symbol}"
+        expect cells[..4].join(" ") == "{turn.timestamp} {turn.index + 1} {nutrient.symbol}"
         edit tally = tallies.get(nutrient) else panic("only tracked nutrients are read")
         tally.expect_reading(cells[4..], tally.mass / volume, content_of(contents, nutrient))
         next += 1
@@ -338,6 +386,10 @@ type Slip =
   | huge_change
   | huge_top_up
   | no_timestamp
+  | no_days_apart
+  | ends_before_start
+  | mistyped_year
+  | unknown_every_day
 
 fn Slip.line(self, tank: Tank) -> Text {
   (unit, other_unit) = if tank.fertilizers[0].is_liquid { ("mL", "g") } else { ("g", "mL") }
@@ -348,12 +400,17 @@ fn Slip.line(self, tank: Tank) -> Text {
     :huge_change => "2027-01-01 00:00 change 101% tap"
     :huge_top_up => "2027-01-01 00:00 top-up {written(tank.volume.millionths() + 1)} L"
     :no_timestamp => "dose 1 {unit} KNO3"
+    :no_days_apart => "2027-01-01 00:00 every 0 days until 2027-02-01 top-up"
+    :ends_before_start => "2027-01-01 00:00 every 7 days until 2026-12-31 top-up"
+    :mistyped_year => "2027-01-01 00:00 every 7 days until 2072-02-01 top-up"
+    :unknown_every_day => "2027-01-01 00:00 every 1 day until 2027-02-01 dose 1 {unit} KN03"
   }
 }
 
-// The test lists no tracked nutrient, or one that's in `seen` for its timestamp.
+// The test has a habit, or it lists no tracked nutrient, or one that's in `seen` for its timestamp.
 fn is_bad_test(entry: Entry, tank: Tank, edit seen: Set<(When, Nutrient)>) -> Bool {
   :test(contents) = entry.step else return false
+  if entry.habit is not none { return true }
   listed = contents.keys().filter(nutrient => tank.start.has(nutrient))
   is_repeat = listed.any(nutrient => seen.has((entry.when, nutrient)))
   for nutrient in listed { seen.add((entry.when, nutrient)) }

@@ -70,3 +70,16 @@ awk 'BEGIN {
 
 "$PROGRAM" tank daily > out
 expect_equal "$(tail -n 1 out)" "NO3: average use -4.000 mg/L per day"
+
+# 300 lines that each happen the full 1,000 times. Each day's 100 changes come first and leave
+# 4 mg/L, and then its 200 doses add 0.1 mg/L each.
+awk 'BEGIN {
+  for (line = 1; line <= 300; line++)
+    print "2027-01-01 09:00 every 1 day until 2029-09-26",
+      (line % 3 ? "dose 0.1 mL Nitro" : "change 50% tap")
+}' > routines
+
+"$PROGRAM" tank routines > out
+expect_equal "$(awk 'END { print NR }' out)" 300004
+expect_equal "$(awk 'NR > 4 && !seen[$1, $3]++ { count++ } END { print count }' out)" 300000
+expect_equal "$(tail -n 1 out | tr -s ' ')" "2029-09-26 09:00 299 dose 0.1 mL Nitro 24.000"
