@@ -2,7 +2,7 @@
 import time
 import ./quantity { Quantity }
 import ./replay { Event }
-import ./routine { DaysApart, Entry, Routine, are_times_of, expand, max_times }
+import ./routine as routines { DaysApart, Entry, Routine, max_times }
 import ./setup { Setup }
 import ./source { Mistake, Outcome, Problem }
 import ./tank { Action, Amount, Liters, Reading, Share }
@@ -30,6 +30,9 @@ pub fn read(input: [u8], aquarium: Setup) -> List<Event> {
   // Exactly the lines that record no event, or repeat a reading, are reported.
   claim if fails source.Rejected(e) { are_problems_of(input, aquarium, e.problems) }
 
+  // No line is reported twice, however often it would happen.
+  claim if fails source.Rejected(e) { source.are_on_different_lines(e.problems) }
+
   lines = source.lines(input)
   var outcomes = source.parse_each(lines, (number, text) => parse_entry(number, text, aquarium))
   spec parsed = outcomes
@@ -52,7 +55,22 @@ pub fn read(input: [u8], aquarium: Setup) -> List<Event> {
     }
   }
 
-  expand(source.gather(outcomes))
+  proof source.reports_each_line_once(lines, outcomes)
+  entries = source.gather(outcomes)
+  prove are_entries_of(input, aquarium, entries)
+  prove every entry in entries {
+    if entry.event.action is :test(_) { entry.routine is none }
+  }
+
+  prove if setup.is_consistent(aquarium) {
+    every entry in entries { entry.event.action.fits(aquarium.start.size) }
+  }
+
+  spec accepted = entries
+  events = routines.expand(entries)
+  proof routines.no_reading_repeats(accepted, events)
+  proof routines.times_stay_on_the_minute(accepted, events)
+  events
 }
 
 // Refuses each test that lists a nutrient which an earlier line has read at the same timestamp.
@@ -127,6 +145,8 @@ fn parse_entry(line_number: Int, text: Str, aquarium: Setup) -> Entry {
   }
 
   claim if succeeds { replay.is_on_the_minute(result.event.time) }
+  claim if succeeds { result.ends_in_calendar() }
+  claim if succeeds and result.event.action is :test(_) { result.routine is none }
 
   // No valid line is refused.
   claim if any entry: Entry { records(text, aquarium, entry) } { succeeds }
@@ -180,6 +200,14 @@ fn parse_clock(clock: Str) -> time.TimeOfDay {
 
 // Reads `every N days until DATE` if `text` begins with `every`, and returns what follows it too.
 fn parse_routine(text: Str, first_day: time.Date) -> (Routine?, Str) {
+  claim if succeeds {
+    has_routine(text, first_day, result.0) and result.1 == after_routine(text)
+  }
+
+  claim every found: Routine? {
+    if has_routine(text, first_day, found) { succeeds }
+  }
+
   ("every", after_every) = first_word(text) else return (none, text)
   (digits, after_digits) = first_word(after_every)
   days_apart = parse_days_apart(digits)
@@ -204,7 +232,11 @@ fn parse_routine(text: Str, first_day: time.Date) -> (Routine?, Str) {
   (routine, words)
 }
 
-fn parse_days_apart(digits: Str) -> DaysApart? { DaysApart.of(try digits.parse_digits(10)) }
+fn parse_days_apart(digits: Str) -> DaysApart? {
+  claim (result is not none) == (digits.parse_digits(10) is some(days) and 1 <= days <= 365)
+
+  DaysApart.of(try digits.parse_digits(10))
+}
 
 fn parse_dose(details: Str, aquarium: Setup) -> Action {
   claim if succeeds { is_dose(details, aquarium, result) }

@@ -4,7 +4,7 @@ part of events
 // Each line's event happens once each time that it's due, and nothing else happens.
 pub spec fn are_events_of(input: [u8], aquarium: Setup, events: [Event]) -> Bool {
   replay.is_as_written(events) and any entries: List<Entry> {
-    are_entries_of(input, aquarium, entries) and are_times_of(entries, events)
+    are_entries_of(input, aquarium, entries) and routines.are_times_of(entries, events)
   }
 }
 
@@ -140,6 +140,8 @@ spec fn timestamp(date: Str, clock: Str) -> Moment? {
 
 // A routine is five words, `every N days until DATE`, and its 1,001st day would be after DATE.
 spec fn has_routine(text: Str, first_day: time.Date, found: Routine?) -> Bool {
+  opaque
+
   routine = found else return head(text) != "every"
   digits = head(tail(text))
   unit = head(tail(tail(text)))

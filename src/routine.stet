@@ -1,5 +1,8 @@
 // Turns each line of the log into an event for every time that it happens.
+import time
 import ./replay { Event }
+
+part routine_rules
 
 // A line that would happen more often is likely to have a mistyped year.
 pub const max_times = 1000
@@ -16,45 +19,45 @@ pub fn Routine.times(self) -> Int { @span / @days_apart + 1 }
 
 // Returns the events in the order of their entries, and each entry's in time order.
 pub fn expand(take entries: List<Entry>) -> List<Event> {
+  proved require is_in_line_order(entries), every entry in entries { entry.ends_in_calendar() }
+
+  claim are_times_of(old entries, result)
+
+  // No time comes twice.
+  claim replay.is_as_written(result)
+
+  spec given = entries
   var events = List<Event>()
   events.reserve(entries.size)
-  for entry in take entries { add_events(edit events, entry) }
+  for at, entry in take entries {
+    invariant are_times_of(given[..at], events) and replay.is_as_written(events)
+
+    spec before = events
+    add_events(edit events, entry)
+    proof times_join(given, at, before, events)
+  }
+
   events
 }
 
 fn add_events(edit events: List<Event>, take entry: Entry) {
+  proved require entry.ends_in_calendar()
+
+  claim is_added(old entry, old events, events)
+
+  spec given = entry
+  spec start = events.size
   var event = take entry.event
   if entry.routine is some(routine) {
-    for _ in 1..routine.times() {
+    for _done in 0..routine.times() - 1 {
+      invariant events.size == start + _done and identical(events[..start], old events)
+      invariant is_nth(given, _done, event)
+      invariant every i in start..events.size { is_nth(given, i - start, events[i]) }
+
       events.push(event)
       event.time += 24h * routine.days_apart
     }
   }
 
   events.push(event)
-}
-
-// An entry is due at its own timestamp, and with a routine, every N days from then until DATE.
-spec fn is_due(entry: Entry, when: Moment) -> Bool {
-  routine = entry.routine else return when == entry.event.time
-  waited = when.micros() - entry.event.time.micros()
-  day = 86_400_000_000
-  0 <= waited <= routine.span * day and waited % (routine.days_apart * day) == 0
-}
-
-// It's the entry's event in all but its time, which is one when the entry is due.
-spec fn is_time_of(entry: Entry, event: Event) -> Bool {
-  is_due(entry, event.time) and identical(event, Event { ..entry.event, time: event.time })
-}
-
-// Each entry has an event whenever it's due, and there are no others.
-pub spec fn are_times_of(entries: [Entry], events: [Event]) -> Bool {
-  every event in events {
-    any entry in entries { is_time_of(entry, event) }
-  }
-    and every entry in entries {
-      every event: Event {
-        if is_time_of(entry, event) { events.has(event) }
-      }
-    }
 }

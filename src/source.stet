@@ -239,3 +239,31 @@ spec fn problem_in<T: Exact>(line: Line, parse: fn(Int, Str) -> T fails Mistake)
 spec fn problem_of<T: Owned>(outcome: Outcome<T>) -> Problem? {
   if outcome is :refused(problem) { problem } else { none }
 }
+
+pub spec fn are_on_different_lines(problems: [Problem]) -> Bool {
+  every later in 0..problems.size {
+    every earlier in 0..later { problems[earlier].line_number != problems[later].line_number }
+  }
+}
+
+// If each outcome is refused only under its own line's number, `gather` reports no line twice.
+pub proof fn reports_each_line_once<T: Owned>(found: [Line], outcomes: [Outcome<T>]) {
+  require outcomes.size == found.size
+  require every later in 0..found.size {
+    every earlier in 0..later { found[earlier].number < found[later].number }
+  }
+
+  require every i, outcome in outcomes {
+    if outcome is :refused(problem) { problem.line_number == found[i].number }
+  }
+
+  spec problems = outcomes.filter_map(outcome => problem_of(outcome))
+  claim are_on_different_lines(problems)
+  claim every problem in problems {
+    any line in found { problem.line_number == line.number }
+  }
+
+  if found.size > 0 {
+    reports_each_line_once(found[..found.size - 1], outcomes[..found.size - 1])
+  }
+}

@@ -1,0 +1,149 @@
+// When a line happens, in the terms that routine's claims use. None of this is ever run.
+part of routine
+
+const day_micros = 86_400_000_000
+
+// An entry is due at its own timestamp, and with a routine, every N days from then until DATE.
+spec fn is_due(entry: Entry, when: Moment) -> Bool {
+  routine = entry.routine else return when == entry.event.time
+  waited = when.micros() - entry.event.time.micros()
+  0 <= waited <= routine.span * day_micros and waited % (routine.days_apart * day_micros) == 0
+}
+
+// It's the entry's event in all but its time, which is one when the entry is due.
+spec fn is_time_of(entry: Entry, event: Event) -> Bool {
+  is_due(entry, event.time) and identical(event, Event { ..entry.event, time: event.time })
+}
+
+// Each entry has an event whenever it's due, and there are no others.
+pub spec fn are_times_of(entries: [Entry], events: [Event]) -> Bool {
+  every event in events {
+    any entry in entries { is_time_of(entry, event) }
+  }
+    and every entry in entries {
+      every event: Event {
+        if is_time_of(entry, event) { events.has(event) }
+      }
+    }
+}
+
+spec fn is_in_line_order(entries: [Entry]) -> Bool {
+  every later in 0..entries.size {
+    every earlier in 0..later {
+      entries[earlier].event.line_number < entries[later].event.line_number
+    }
+  }
+}
+
+// DATE is before the year 10000, so none of the times is clamped to a Moment's range.
+pub spec fn Entry.ends_in_calendar(self) -> Bool {
+  routine = @routine else return true
+  @event.time.micros() + routine.span * day_micros < 2_932_897 * day_micros
+}
+
+spec fn times_of(entry: Entry) -> Int {
+  if entry.routine is some(routine) { routine.span / routine.days_apart + 1 } else { 1 }
+}
+
+// It's the entry's event, after it has happened `n` times.
+spec fn is_nth(entry: Entry, n: Int, event: Event) -> Bool {
+  days = if entry.routine is some(routine) { n * routine.days_apart } else { 0 }
+  event.time.micros() == entry.event.time.micros() + days * day_micros
+    and identical(event, Event { ..entry.event, time: event.time })
+}
+
+spec fn is_added(entry: Entry, before: [Event], after: [Event]) -> Bool {
+  after.size == before.size + times_of(entry)
+    and identical(after[..before.size], before)
+    and every i in before.size..after.size { is_nth(entry, i - before.size, after[i]) }
+}
+
+spec fn count_before(entry: Entry, when: Moment) -> Int {
+  routine = entry.routine else return 0
+  (when.micros() - entry.event.time.micros()) / (routine.days_apart * day_micros)
+}
+
+// Counting off an entry's times reaches just those when it's due.
+proof fn counts_due_times(entry: Entry, n: Int, event: Event) {
+  claim (0 <= n < times_of(entry) and is_nth(entry, n, event))
+    == (is_time_of(entry, event) and n == count_before(entry, event.time))
+}
+
+proof fn times_join(entries: [Entry], at: Int, before: [Event], after: [Event]) {
+  require 0 <= at < entries.size, is_in_line_order(entries), is_added(entries[at], before, after)
+  require are_times_of(entries[..at], before), replay.is_as_written(before)
+  claim are_times_of(entries[..at + 1], after)
+  claim replay.is_as_written(after)
+
+  entry = entries[at]
+  prove every i in before.size..after.size { is_time_of(entry, after[i]) } by {
+    counts_due_times(entry, i - before.size, after[i])
+  }
+
+  prove every event: Event {
+    if is_time_of(entry, event) { after.has(event) }
+  } by {
+    n = count_before(entry, event.time)
+    counts_due_times(entry, n, event)
+    prove identical(after[before.size + n], event)
+  }
+}
+
+// In the calendar's terms, an entry is due at its own time of day, on each Nth day from its own
+// date up to and including DATE. So there's never a dose before the line begins or after it ends.
+pub proof fn is_due_on_its_days(
+  entry: Entry,
+  routine: Routine,
+  first: time.Date,
+  last: time.Date,
+  own_clock: time.TimeOfDay,
+  day: time.Date,
+  clock: time.TimeOfDay,
+) {
+  require entry.routine == routine, entry.event.time == first.at(own_clock)
+  require routine.span == time.days_between(first, last)
+
+  spec days = time.days_between(first, day)
+  claim is_due(entry, day.at(clock))
+    == (clock == own_clock
+      and days >= 0
+      and time.days_between(day, last) >= 0
+      and days % routine.days_apart == 0)
+
+  whole_days_pass(entry, day.at(clock))
+}
+
+proof fn whole_days_pass(entry: Entry, when: Moment) {
+  claim if is_due(entry, when) {
+    (when.micros() - entry.event.time.micros()) % day_micros == 0
+  }
+}
+
+pub proof fn times_stay_on_the_minute(entries: [Entry], events: [Event]) {
+  require are_times_of(entries, events)
+  require every entry in entries { replay.is_on_the_minute(entry.event.time) }
+  claim every event in events { replay.is_on_the_minute(event.time) }
+
+  prove every entry in entries {
+    every event in events {
+      if is_due(entry, event.time) { replay.is_on_the_minute(event.time) }
+    }
+  } by {
+    whole_days_pass(entry, event.time)
+  }
+}
+
+pub proof fn no_reading_repeats(entries: [Entry], events: [Event]) {
+  require are_times_of(entries, events)
+  require every entry in entries {
+    if entry.event.action is :test(_) { entry.routine is none }
+  }
+
+  require every later in 0..entries.size {
+    every earlier in 0..later {
+      not replay.clash(entries[later].event, entries[earlier].event)
+    }
+  }
+
+  claim replay.has_no_repeats(events)
+}
