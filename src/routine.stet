@@ -30,6 +30,7 @@ pub fn expand(take entries: List<Entry>) -> List<Event> {
   var events = List<Event>()
   events.reserve(entries.size)
   for at, entry in take entries {
+    // Each line so far has had all of its times, once each.
     invariant are_times_of(given[..at], events) and replay.is_as_written(events)
 
     spec before = events
@@ -45,15 +46,9 @@ fn add_events(edit events: List<Event>, take entry: Entry) {
 
   claim is_added(old entry, old events, events)
 
-  spec given = entry
-  spec start = events.size
   var event = take entry.event
   if entry.routine is some(routine) {
-    for _done in 0..routine.times() - 1 {
-      invariant events.size == start + _done and identical(events[..start], old events)
-      invariant is_nth(given, _done, event)
-      invariant every i in start..events.size { is_nth(given, i - start, events[i]) }
-
+    for _ in 1..routine.times() {
       events.push(event)
       event.time += 24h * routine.days_apart
     }

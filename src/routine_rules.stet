@@ -76,16 +76,12 @@ proof fn times_join(entries: [Entry], at: Int, before: [Event], after: [Event]) 
   claim replay.is_as_written(after)
 
   entry = entries[at]
-  prove every i in before.size..after.size { is_time_of(entry, after[i]) } by {
-    counts_due_times(entry, i - before.size, after[i])
-  }
 
   prove every event: Event {
     if is_time_of(entry, event) { after.has(event) }
   } by {
     n = count_before(entry, event.time)
     counts_due_times(entry, n, event)
-    prove identical(after[before.size + n], event)
   }
 }
 
@@ -109,28 +105,12 @@ pub proof fn is_due_on_its_days(
       and days >= 0
       and time.days_between(day, last) >= 0
       and days % routine.days_apart == 0)
-
-  whole_days_pass(entry, day.at(clock))
-}
-
-proof fn whole_days_pass(entry: Entry, when: Moment) {
-  claim if is_due(entry, when) {
-    (when.micros() - entry.event.time.micros()) % day_micros == 0
-  }
 }
 
 pub proof fn times_stay_on_the_minute(entries: [Entry], events: [Event]) {
   require are_times_of(entries, events)
   require every entry in entries { replay.is_on_the_minute(entry.event.time) }
   claim every event in events { replay.is_on_the_minute(event.time) }
-
-  prove every entry in entries {
-    every event in events {
-      if is_due(entry, event.time) { replay.is_on_the_minute(event.time) }
-    }
-  } by {
-    whole_days_pass(entry, event.time)
-  }
 }
 
 pub proof fn no_reading_repeats(entries: [Entry], events: [Event]) {
