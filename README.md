@@ -59,6 +59,29 @@ Lines may be in any order. They're replayed by time, and at one timestamp the te
 the water changes, and then the rest. In both files, a comment begins with a `#` that starts the
 line or stands alone.
 
+## Repeating a line
+
+    2027-01-04 09:00 every 7 days until 2027-03-29 dose 1.5 g KNO3
+
+`every N days until DATE` may stand between the time and a dose, a change or a top-up. The event
+happens at the line's timestamp, and again every N days at the same time of day, up to and including
+DATE.
+
+- N is written in digits alone, and is from 1 to 365. `day` may be written for `days`.
+- DATE is `YYYY-MM-DD`. It needn't be one of those days. It may be the line's own date, but no
+  earlier.
+- A line that would happen more than 1,000 times is a mistake, since its year is likely mistyped. So
+  is a repeating test, since each reading has to be measured.
+
+Each time has its own row, with the line's number, and counts toward the readings' figures. It's
+replayed just as if it were typed out at that line, so a repeating dose still comes after a test or
+a water change with its timestamp.
+
+To skip a day, end the line before it and start another after it. These skip February 1:
+
+    2027-01-04 09:00 every 7 days until 2027-01-25 dose 1.5 g KNO3
+    2027-02-08 09:00 every 7 days until 2027-03-29 dose 1.5 g KNO3
+
 ## Tests, and what the tank uses
 
     2027-01-10 09:00 test NO3 12 mg/L, K 8 ppm
@@ -116,6 +139,8 @@ quietly with 141.
   estimate too low, with no warning.
 - A powder's nutrients may add up to more than 1000 mg/g, since you could track both N and NO3.
 - A line that's out of time order gets no warning, so a mistyped year moves its event.
+- A repeating line is replayed up to its DATE, even if that's still to come, so the last row may not
+  be today's. Two lines that overlap get no warning, and both happen.
 - A comment that holds an event gets no warning. If the log ends in a comment with no line ending,
   an event that's added by `>>` becomes part of it.
 - A trace dose can show as 0.000, though it's counted toward later rows.
@@ -128,12 +153,17 @@ Proved about reading the files:
   readable lines, as when a file is cut short between two of them, can't be seen.
 - If the tank file is accepted, the volume, the starting levels and each fertilizer and water are
   what its lines say. Each amount goes to its own nutrient, and one that isn't listed is 0.
-- Each line of the log becomes one event, with that line's time and amount, and the contents of the
-  fertilizer or water that it names. A test has the readings that it lists, in their written order.
+- Each line of the log that doesn't repeat becomes one event, with that line's time and amount, and
+  the contents of the fertilizer or water that it names. A test has the readings that it lists, in
+  their written order.
+- A repeating line's event happens exactly once on each of its days, at the line's time of day, and
+  at no other time. Each has the line's number, and its words without `every ... until ...`.
 - The lines of the log that are refused are just those that can't be read, have an unknown name or
   the wrong unit, or have an amount that isn't above 0 or is more than the whole tank. For a test,
   they're those that list nothing, have a reading outside its range, or list a nutrient that's
-  untracked or was already read at that timestamp. Each is refused under its own number.
+  untracked or was already read at that timestamp. A repeating line is also refused if it's a test,
+  its `every ... until ...` isn't as above, or it would happen more than 1,000 times. Each is
+  refused just once, under its own number.
 
 Proved about the replay:
 - A dose adds its nutrient mass, and never lowers a level. A water change swaps just its share, and
@@ -175,4 +205,5 @@ indexes are checked as the program runs, as are a few assumptions in the code, a
 would stop it before it showed a level.
 
 The whole command is also compared with a separate model on generated tanks and logs, and run on a
-log of 300,000 events, on one of 100,000 readings and on a full disk.
+log of 300,000 events, on one of 100,000 readings, on 300 lines that each happen 1,000 times and on
+a full disk.
