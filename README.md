@@ -149,8 +149,10 @@ quietly with 141.
 
 Proved about reading the files:
 - Only blank lines and comments are skipped. Every other line is read once, under its own number.
-- A file is refused if any of it isn't plain UTF-8 text, even in a comment. Damage that leaves
-  readable lines, as when a file is cut short between two of them, can't be seen.
+- A file is refused if any of it isn't UTF-8 or has a control code other than a tab, even in a
+  comment. The exceptions are DEL, and a form feed or an extra CR at either end of a line. Damage
+  that leaves readable lines can't be seen, as when a file is cut short between two lines, or just
+  before a comma in a list of nutrients.
 - If the tank file is accepted, the volume, the starting levels and each fertilizer and water are
   what its lines say. Each amount goes to its own nutrient, and one that isn't listed is 0.
 - Each line of the log that doesn't repeat becomes one event, with that line's time and amount, and
@@ -158,12 +160,14 @@ Proved about reading the files:
   their written order.
 - A repeating line's event happens exactly once on each of its days, at the line's time of day, and
   at no other time. Each has the line's number, and its words without `every ... until ...`.
-- The lines of the log that are refused are just those that can't be read, have an unknown name or
-  the wrong unit, or have an amount that isn't above 0 or is more than the whole tank. For a test,
-  they're those that list nothing, have a reading outside its range, or list a nutrient that's
-  untracked or was already read at that timestamp. A repeating line is also refused if it's a test,
-  its `every ... until ...` isn't as above, or it would happen more than 1,000 times. Each is
-  refused just once, under its own number.
+- As the log is read, these lines are refused and no others, each just once and under its own
+  number:
+  - a line that can't be read, or has an unknown name or the wrong unit;
+  - a dose, a change or a top-up whose amount isn't above 0, or is more than the whole tank;
+  - a test that lists nothing, has a reading outside its range, or lists a nutrient that was already
+    read at that timestamp;
+  - a repeating line that's a test, would happen more than 1,000 times, or breaks the rules for N
+    and DATE.
 
 Proved about the replay:
 - A dose adds its nutrient mass, and never lowers a level. A water change swaps just its share, and
@@ -178,15 +182,18 @@ Proved about the replay:
 
 Proved about what the tank uses:
 - Each reading is compared once, in replay order. Its Estimate is the replay's level just before it.
-- Used, the counted days and their totals are exact. The estimate that Used comes from is below the
-  replay's by at most 0.000000001 mg/L for each event since the previous reading, and never above.
+- Used, the counted days and their totals are worked out with no rounding. So Used starts from a
+  level that can be a little below the replay's, by at most 0.000000001 mg/L for each event since
+  the previous reading.
 - Taking the unrounded Per day steadily out of the tank since the previous reading, through the same
-  doses and changes, arrives exactly at the reading. The counted days are always above 0.
-- The second table's rows show those figures to three places, with a half going away from zero.
+  doses and changes, arrives exactly at the reading. The counted days between two readings of a
+  nutrient are always above 0.
+- Each row of the second table shows its reading's Estimate, Reading, Used and Per day to three
+  places, with a half going away from zero.
 
 Proved about the whole command:
-- The first table is made from that replay, of those two files. It has a row for each event, with
-  its line number, its words (for a test, see below) and the levels after it, rounded to three
+- The first table shows the replay of the two files that were given. It has a row for each event,
+  with its line number, its words (unless it's a test) and the levels after it, rounded to three
   places with a half going up. If the log has no test, nothing follows it.
 - If a mistake is found, nothing is printed on standard output and the exit code is 1. Apart from
   `--help`, an exit code of 0 means that the whole report was printed.
@@ -195,7 +202,8 @@ The proofs stop here, and the rest is only tested:
 - That a valid tank file is accepted, and which lines of a bad one are reported. The check for
   repeats and unknown nutrients is proved, but only once the lines have been read.
 - The command line, the wording of the messages and printing them, and exit codes 2, 3 and 141.
-- How each unit is spelled, the report's titles and timestamps, and lining up its columns.
+- Printing the date and time in each row, including each of a repeating line's rows.
+- How each unit is spelled, the report's titles, and lining up its columns.
 - The words in a test's row, adding the second table to the report, the lines of averages, and that
   no zero has a minus sign.
 
