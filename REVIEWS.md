@@ -56,3 +56,52 @@ that the tank was low, and a trace dose shows as 0.000.
 - Large logs, one run each. A million events from 1,000 lines took 0.9 s and 539 MB. With 15
   nutrients, 144,000 small changes and weekly tests took 4.5 s, and 30 years of daily tests and
   changes took 0.7 s.
+
+## 2027-01-06, a second look at the same code
+
+No new bug. The DEL bug above is still there. This review looked where that one didn't: at mistyped
+files, the tank file's mistakes, the released build and the program's surroundings.
+
+### For the owner to decide
+
+Each of these follows README.md or NOTES.md, and exits with 0 and no warning.
+
+- **A stray space can dose another fertilizer.** Take 100 L, with `Flourish` at 3.2 mg/mL of Fe and
+  `Flourish #2` at 20. In `dose 5 mL Flourish # 2`, the `# 2` is a comment, so Fe rises by 0.160
+  where 1.000 was meant. A log that's cut short in `Flourish Iron` doses `Flourish` too. Both need
+  one name to begin with another, and only the row's Event shows the slip.
+- **Lines that are pasted twice happen twice.** Two copies of examples/log.txt in one file turn the
+  50% change into 75%, and double each dose. After January 10, NO3 is 25.406 and not 18.994. A
+  repeated test is the only thing that would be caught.
+- **A test just after a complete change gives a wild use.** With examples/tank.txt, read NO3 on
+  January 1, `change 100% RO` at 09:00 a week later, and read 1 ppm at 09:01. Only that minute
+  counts, so the report ends with `average use -1440.000 mg/L per day`. The formula is the owner's,
+  but nothing shows how few days a figure rests on.
+- **Used can be 0.001 away from Estimate minus Reading, on an ordinary routine.** This one is
+  harmless. With examples/tank.txt, the log below shows Estimate 12.663, Reading 10.000 and Used
+  2.662. The exact level settles just below 12.6625, and only Estimate is rounded up along the way.
+
+      2027-01-03 09:00 every 7 days until 2027-12-26 change 50% tap
+      2027-01-04 09:00 every 7 days until 2027-12-27 dose 1.5 g KNO3
+      2027-12-26 10:00 test NO3 10 mg/L
+
+One limit that the owner has settled can also show too low a level. A reading of 8 that's taken
+after a 50% change with RO, but logged with its timestamp, is diluted to 4.000.
+
+### What was tried
+
+- 20,000 tank files and logs with up to three slips each, such as a lost, added or swapped
+  character, or a repeated line, against a new parser and model. The 14,629 that were refused named
+  just the right lines. The other 5,371 had the right times, lines and levels in the first table.
+- The years 0000 and 9999, a daylight-saving weekend in three time zones, and the largest volume
+  with the largest gain and loss in a minute. The released build and `stet build` agreed on these.
+- Wide, accented and invisible characters in names, byte order marks in joined files, merge
+  markers, two events on one line, one file inside the other, and the two files swapped.
+- Wrong command lines, odd file names, a link to itself, a slow named pipe, a terminal, a limit on
+  the output's size, and slow readers of the report and of 20,000 mistakes. Nothing was lost
+  without an error.
+- A log that's replaced while it's read, 400 times. By renaming, each report was of the old log or
+  the new. Rewritten in place, it was sometimes read while empty, which shows just the start row.
+- Large inputs, one run each, on the released build. Thirty years of hourly changes and doses, with
+  15 nutrients and a test at each end, took 9.7 s and 698 MB. 315,000 readings, 2,000 nutrients,
+  50,000 fertilizers and a 20 MB comment took under 1 s each.
