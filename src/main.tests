@@ -387,6 +387,87 @@ test "a repeating line that's a mistake is reported once, and no levels are show
   ]))
 }
 
+test "two routines that overlap are refused" with scenarios {
+  log = """
+    2027-01-04 09:00 every 7 days until 2027-01-18 dose 1.5 g KNO3
+    2027-01-18 09:00 every 7 days until 2027-01-25 dose 2 g KNO3
+    """
+  expect_run(example_tank, log, refused([
+    `log:2: fertilizer "KNO3" was already dosed at 2027-01-18 09:00, on line 1`,
+  ]))
+}
+
+test "a second change with one water at one timestamp is refused" with scenarios {
+  log = """
+    2027-01-10 10:00 change 50% tap
+    2027-01-10 10:00 dose 1.5 g KNO3
+    2027-01-10 10:00 change 60 L tap
+    """
+  expect_run(example_tank, log, refused([
+    `log:3: water "tap" was already used for a change at 2027-01-10 10:00, on line 1`,
+  ]))
+}
+
+test "anything but one fertilizer or one water may share a timestamp" with scenarios {
+  tank = concat([example_tank, "fertilizer tap: K 12 mg/mL\n"])
+  log = """
+    2027-01-04 09:00 every 2 days until 2027-01-06 dose 1.2 g KNO3
+    2027-01-05 09:00 every 2 days until 2027-01-07 dose 1.2 g KNO3
+    2027-01-06 09:01 dose 1.2 g KNO3
+    2027-01-06 09:00 dose 10 mL tap
+    2027-01-06 09:00 change 50% tap
+    2027-01-06 09:00 change 50% RO
+    2027-01-06 09:00 top-up
+    2027-01-06 09:00 top-up
+    """
+  stdout = """
+    Estimated mg/L at full volume (120 L), ignoring what plants absorb
+
+    Time              Line  Event               NO3       K     Fe
+                            start            10.000   5.000  0.000
+    2027-01-04 09:00     1  dose 1.2 g KNO3  16.130   8.870  0.000
+    2027-01-05 09:00     2  dose 1.2 g KNO3  22.260  12.740  0.000
+    2027-01-06 09:00     5  change 50% tap   13.630   7.370  0.000
+    2027-01-06 09:00     6  change 50% RO     6.815   3.685  0.000
+    2027-01-06 09:00     1  dose 1.2 g KNO3  12.945   7.555  0.000
+    2027-01-06 09:00     4  dose 10 mL tap   12.945   8.555  0.000
+    2027-01-06 09:00     7  top-up           12.945   8.555  0.000
+    2027-01-06 09:00     8  top-up           12.945   8.555  0.000
+    2027-01-06 09:01     3  dose 1.2 g KNO3  19.075  12.425  0.000
+    2027-01-07 09:00     2  dose 1.2 g KNO3  25.205  16.295  0.000
+
+    """
+  expect_run(tank, log, CommandResult { stdout })
+}
+
+test "each repeated time goes where it would if it were typed out" with scenarios {
+  log = """
+    2027-01-04 09:00 every 7 days until 2027-01-11 dose 1.5 g KNO3
+    2027-01-11 09:00 dose 10 mL Trace Mix
+    2027-01-04 09:00 every 7 days until 2027-01-11 change 50% tap
+    2027-01-11 09:00 test NO3 9 ppm
+    """
+  stdout = """
+    Estimated mg/L at full volume (120 L), ignoring what plants absorb
+
+    Time              Line  Event                    NO3       K     Fe
+                            start                 10.000   5.000  0.000
+    2027-01-04 09:00     3  change 50% tap         7.500   3.500  0.000
+    2027-01-04 09:00     1  dose 1.5 g KNO3       15.163   8.338  0.000
+    2027-01-11 09:00     4  test NO3               9.000   8.338  0.000
+    2027-01-11 09:00     3  change 50% tap         7.000   5.169  0.000
+    2027-01-11 09:00     1  dose 1.5 g KNO3       14.663  10.006  0.000
+    2027-01-11 09:00     2  dose 10 mL Trace Mix  14.663  10.006  0.100
+
+    Readings in mg/L, against the estimate just before each
+
+    Time              Line  Nutrient  Estimate  Reading   Used  Per day
+    2027-01-11 09:00     4  NO3         15.163    9.000  6.163        -
+
+    """
+  expect_run(example_tank, log, CommandResult { stdout })
+}
+
 test "every bad line of the log is reported, and no levels are shown" with scenarios {
   log = """
     2027-01-04 09:00 dose 1.5 g KN03
