@@ -253,7 +253,7 @@ fn parse_dose(details: Str, aquarium: Setup) -> Action {
     }
   }
 
-  :dose(dose_amount(given, aquarium.volume), fertilizer.strengths)
+  :dose(name, dose_amount(given, aquarium.volume), fertilizer.strengths)
 }
 
 fn parse_change(details: Str, aquarium: Setup) -> Action {
@@ -264,7 +264,7 @@ fn parse_change(details: Str, aquarium: Setup) -> Action {
 
   (given, name) = quantity.read_prefix(details, [:percent, :liters])
   new_water = aquarium.waters.get(name) else fail unknown("water", name, aquarium.waters.keys())
-  :change(share_of_tank(given, aquarium.volume), new_water)
+  :change(name, share_of_tank(given, aquarium.volume), new_water)
 }
 
 // The amount changes no level, so it may be left out. A wrong one still suggests a wrong line.

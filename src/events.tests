@@ -30,10 +30,10 @@ test "each kind of event is read" {
     1970-01-02 01:30 top-up
     """)
   expect events.map(event => event.action) == [
-    :dose(1.5, [613, 387]),
-    :dose(5, [0, 50]),
-    :change(Share { part: 25, whole: 100 }, [5, 0]),
-    :change(Share { part: 30, whole: 100 }, [5, 0]),
+    :dose("KNO3", 1.5, [613, 387]),
+    :dose("Potash Plus", 5, [0, 50]),
+    :change("tap", Share { part: 25, whole: 100 }, [5, 0]),
+    :change("tap", Share { part: 30, whole: 100 }, [5, 0]),
     :top_up,
     :top_up,
   ]

@@ -161,8 +161,9 @@ spec fn after_routine(text: Str) -> Str {
 
 // A dose has the written amount, in the named fertilizer's own unit, and that one's contents.
 spec fn is_dose(details: Str, aquarium: Setup, action: Action) -> Bool {
-  action is :dose(amount, strengths)
-    and aquarium.fertilizers.get(quantity.after_unit(details)) is some(fertilizer)
+  action is :dose(name, amount, strengths)
+    and name == quantity.after_unit(details)
+    and aquarium.fertilizers.get(name) is some(fertilizer)
     and strengths == fertilizer.strengths
     and quantity.starts_with(details, amount, fertilizer.dose_unit)
     and amount.units <= aquarium.volume.units * 1000
@@ -170,8 +171,9 @@ spec fn is_dose(details: Str, aquarium: Setup, action: Action) -> Bool {
 
 // A change swaps the written percentage, or the written liters of the tank's, for the named water.
 spec fn is_change(details: Str, aquarium: Setup, action: Action) -> Bool {
-  action is :change(share, new_water)
-    and aquarium.waters.get(quantity.after_unit(details)) is some(water)
+  action is :change(name, share, new_water)
+    and name == quantity.after_unit(details)
+    and aquarium.waters.get(name) is some(water)
     and new_water == water
     and (quantity.starts_with(details, share.part, :percent) and share.whole == 100
       or quantity.starts_with(details, share.part, :liters) and share.whole == aquarium.volume)

@@ -22,8 +22,8 @@ fn in_replay_order(events: [Event]) -> List<Event> {
 fn rank(action: Action) -> Int {
   match action {
     :test(_) => 0
-    :change(_, _) => 1
-    :dose(_, _) | :top_up => 2
+    :change(_, _, _) => 1
+    :dose(_, _, _) | :top_up => 2
   }
 }
 
@@ -43,7 +43,7 @@ pub fn replay(events: [Event], start: [Level], volume: Liters) -> History {
   }
 
   // Nothing but a dose can stop a replay.
-  claim if fails LevelTooHigh(e) { e.dose.action is :dose(_, _) and events.has(e.dose) }
+  claim if fails LevelTooHigh(e) { e.dose.action is :dose(_, _, _) and events.has(e.dose) }
 
   // It does so only if it passes the limit, after all of the events before it stayed within it.
   claim if fails LevelTooHigh(e) { stops_at(e.dose, in_replay_order(events), start, volume) }
@@ -81,12 +81,14 @@ pub spec fn is_in_order(events: [Event]) -> Bool {
   every later in 0..events.size {
     every earlier in 0..later {
       events[earlier].time <= events[later].time
-        and if events[earlier].action is :dose(_, _) and events[later].action is :change(_, _) {
-          events[earlier].time < events[later].time
-        }
-        and if events[earlier].action is :dose(_, _) | :change(_, _) and is_test(events[later]) {
-          events[earlier].time < events[later].time
-        }
+        and if events[earlier].action is :dose(_, _, _)
+            and events[later].action is :change(_, _, _) {
+              events[earlier].time < events[later].time
+            }
+        and if events[earlier].action is :dose(_, _, _) | :change(_, _, _)
+            and is_test(events[later]) {
+              events[earlier].time < events[later].time
+            }
     }
   }
 }
@@ -138,7 +140,7 @@ pub spec fn clash(a: Event, b: Event) -> Bool {
 }
 
 spec fn is_test(event: Event) -> Bool { event.action is :test(_) }
-spec fn is_change(event: Event) -> Bool { event.action is :change(_, _) }
+spec fn is_change(event: Event) -> Bool { event.action is :change(_, _, _) }
 
 // Each set of levels is what its event makes of the one before.
 pub spec fn is_chain(

@@ -1,8 +1,8 @@
 import ./tank { Reading, Share }
 
 // In 100 L, this adds 10 mg/L.
-const dose: Action = :dose(10, [100])
-const half_change: Action = :change(Share { part: 1, whole: 2 }, [0])
+const dose: Action = :dose("Mix", 10, [100])
+const half_change: Action = :change("RO", Share { part: 1, whole: 2 }, [0])
 
 // Each entry is a minute and an action. The tank holds 100 L, and starts at 20 mg/L.
 fn history_of(entries: [(Int, Action)]) -> History {
@@ -50,7 +50,7 @@ test "other ties stay as they're written" {
 }
 
 test "the dose that makes a level impossible is named" {
-  huge: Action = :dose(60_000, [1000])
+  huge: Action = :dose("Mix", 60_000, [1000])
   expect history_of([(2, huge), (1, huge)]) fails LevelTooHigh {
     dose: Event { line_number: 1, .. },
   }
@@ -58,12 +58,14 @@ test "the dose that makes a level impossible is named" {
 
 test "of two complete changes at one timestamp, the one that's written last fills the tank" {
   all = Share { part: 1, whole: 1 }
-  expect history_of([(0, :change(all, [5])), (0, :change(all, [0]))]).levels == [[5], [0]]
-  expect history_of([(0, :change(all, [0])), (0, :change(all, [5]))]).levels == [[0], [5]]
+  expect history_of([(0, :change("tap", all, [5])), (0, :change("RO", all, [0]))]).levels
+    == [[5], [0]]
+  expect history_of([(0, :change("RO", all, [0])), (0, :change("tap", all, [5]))]).levels
+    == [[0], [5]]
 }
 
 test "a dose is refused for the level that it reaches, and not for its size" {
-  huge: Action = :dose(60_000, [1000])
+  huge: Action = :dose("Mix", 60_000, [1000])
   expect history_of([(0, huge), (1, huge), (1, half_change)]).levels
     == [[600_020], [300_010], [900_010]]
   expect history_of([(0, huge), (1, huge), (2, half_change), (3, huge)]) fails LevelTooHigh {

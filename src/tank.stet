@@ -27,8 +27,8 @@ pub data Reading { column: Size, level: Level }
 // A test's readings are in their written order. Each other list has one item for each nutrient, in
 // the same order as the levels.
 pub type Action =
-  | dose(amount: Amount, strengths: List<Strength>)
-  | change(share: Share, new_water: List<Level>)
+  | dose(fertilizer: Text, amount: Amount, strengths: List<Strength>)
+  | change(water: Text, share: Share, new_water: List<Level>)
   | top_up
   | test(readings: List<Reading>)
 
@@ -62,26 +62,26 @@ pub fn apply(action: Action, levels: [Level], volume: Liters) -> List<Level>? {
   claim (result is none) == overflows(action, levels, volume)
 
   // A dose never lowers a level, and no dose is so small that rounding loses it.
-  claim if action is :dose(_, strengths) and result is some(after) {
+  claim if action is :dose(_, _, strengths) and result is some(after) {
     every i in 0..levels.size {
       if strengths[i] > 0 { after[i] > levels[i] } else { after[i] == levels[i] }
     }
   }
 
   // A water change can't take a level past that of the new water, or away from it.
-  claim if action is :change(_, new_water) and result is some(after) {
+  claim if action is :change(_, _, new_water) and result is some(after) {
     every i in 0..levels.size {
       min(levels[i], new_water[i]) <= after[i] <= max(levels[i], new_water[i])
     }
   }
 
   match action {
-    :dose(amount, strengths) => {
+    :dose(_, amount, strengths) => {
       var after = List<Level>()
       for i, level in levels { after.push(try dosed(level, amount, strengths[i], volume)) }
       after
     }
-    :change(share, new_water) =>
+    :change(_, share, new_water) =>
       List.filled_by(levels.size, i => mixed(levels[i], share, new_water[i]))
     // Evaporation left the nutrients behind, so pure water only restores the full volume.
     :top_up => copy levels
@@ -96,8 +96,8 @@ pub fn apply(action: Action, levels: [Level], volume: Liters) -> List<Level>? {
 // Says whether the action is for a tank with this many nutrients.
 pub fn Action.fits(self, nutrient_count: Int) -> Bool {
   match self {
-    :dose(_, strengths) => strengths.size == nutrient_count
-    :change(_, new_water) => new_water.size == nutrient_count
+    :dose(_, _, strengths) => strengths.size == nutrient_count
+    :change(_, _, new_water) => new_water.size == nutrient_count
     :top_up => true
     :test(readings) => every i, reading in readings {
       reading.column < nutrient_count
@@ -136,8 +136,8 @@ spec fn is_mixed(before: Level, after: Level, share: Share, new_water: Level) ->
 
 spec fn has_one_for_each(action: Action, levels: [Level]) -> Bool {
   match action {
-    :dose(_, strengths) => strengths.size == levels.size
-    :change(_, new_water) => new_water.size == levels.size
+    :dose(_, _, strengths) => strengths.size == levels.size
+    :change(_, _, new_water) => new_water.size == levels.size
     :top_up => true
     :test(readings) => every reading in readings { reading.column < levels.size }
   }
@@ -146,10 +146,10 @@ spec fn has_one_for_each(action: Action, levels: [Level]) -> Bool {
 // `after` is what the action makes of `before`.
 pub spec fn follows(action: Action, before: [Level], after: [Level], volume: Liters) -> Bool {
   has_one_for_each(action, before) and after.size == before.size and match action {
-    :dose(amount, strengths) => every i in 0..before.size {
+    :dose(_, amount, strengths) => every i in 0..before.size {
       is_dosed(before[i], after[i], amount, strengths[i], volume)
     }
-    :change(share, new_water) => every i in 0..before.size {
+    :change(_, share, new_water) => every i in 0..before.size {
       is_mixed(before[i], after[i], share, new_water[i])
     }
     :top_up => after == before
@@ -166,7 +166,7 @@ pub spec fn reads(action: Action, column: Int) -> Bool {
 // The action is a dose that would put more of some nutrient in the tank than 1,000,000 mg/L.
 pub spec fn overflows(action: Action, levels: [Level], volume: Liters) -> Bool {
   has_one_for_each(action, levels)
-    and action is :dose(amount, strengths)
+    and action is :dose(_, amount, strengths)
     and any i in 0..levels.size {
       mass(levels[i].units, volume) + dose_mass(amount, strengths[i])
         > mass(1_000_000_000_000_000, volume)

@@ -111,9 +111,9 @@ fn effect_of(action: Action, wait: Int, column: Size, volume: Liters) -> Effect 
   claim result.minutes.value() == wait * whole(action)
 
   (stays, scale, added) = match action {
-    :dose(amount, strengths) =>
+    :dose(_, amount, strengths) =>
       (1, 1, Integer.from_int(amount.units).mul_int(strengths[column].units * 1000))
-    :change(share, new_water) => (
+    :change(_, share, new_water) => (
       share.whole.units - share.part.units,
       share.whole.units,
       mass_at(new_water[column], volume).mul_int(share.part.units),

@@ -6,18 +6,18 @@ part of usage
 
 // An action leaves `staying / whole` of the water in the tank, and adds a mass of `adding / whole`.
 spec fn whole(action: Action) -> Int {
-  if action is :change(share, _) { share.whole.units } else { 1 }
+  if action is :change(_, share, _) { share.whole.units } else { 1 }
 }
 
 spec fn staying(action: Action) -> Int {
-  if action is :change(share, _) { share.whole.units - share.part.units } else { 1 }
+  if action is :change(_, share, _) { share.whole.units - share.part.units } else { 1 }
 }
 
 spec fn adding(action: Action, column: Int, volume: Liters) -> Int {
   match action {
-    :dose(amount, strengths) if 0 <= column < strengths.size =>
+    :dose(_, amount, strengths) if 0 <= column < strengths.size =>
       tank.dose_mass(amount, strengths[column])
-    :change(share, water) if 0 <= column < water.size =>
+    :change(_, share, water) if 0 <= column < water.size =>
       tank.mass(water[column].units, volume) * share.part.units
     else => 0
   }
