@@ -240,3 +240,90 @@ test "a repeating line is reported just once, however much is wrong with it" {
       4: a test can't repeat, since each reading has to be measured
       """
 }
+
+// The fertilizers have the same contents, as do the waters, and one of each is called "A".
+const alike_tank = """
+  volume: 100 L
+  start: K 0 mg/L
+  fertilizer A: K 1 mg/mL
+  fertilizer B: K 1 mg/mL
+  water A: pure
+  water B: pure
+  """
+
+table Chore  | verb: Str | unit_and_name: Str | can_double: Bool {
+  dose_a     | "dose"    | "mL A"             | true
+  dose_b     | "dose"    | "mL B"             | true
+  change_a   | "change"  | "L A"              | true
+  change_b   | "change"  | "L B"              | true
+  pure_water | "top-up"  | "L"                | false
+}
+
+type Small = Int where 0 <= it <= 9
+
+// A line in January 2027. An amount of 0 can't be read, and with 0 days apart it doesn't repeat.
+data Plan {
+  chore: Chore,
+  amount: Small,
+  start: Small,
+  days_apart: Small,
+  span: Small,
+  is_late: Bool,
+}
+
+fn january(days_in: Int) -> Text { "2027-01-{(1 + days_in).zero_pad(2)}" }
+
+fn Plan.timestamps(self) -> List<Text> {
+  var timestamps = List<Text>()
+  for day in 0..=@span {
+    if day == 0 or (@days_apart > 0 and day % @days_apart == 0) {
+      timestamps.push("{january(@start + day)} {if @is_late { "09:01" } else { "09:00" }}")
+    }
+  }
+
+  timestamps
+}
+
+fn Plan.line(self) -> Text {
+  routine = if @days_apart > 0 {
+    " every {@days_apart} days until {january(@start + @span)}"
+  } else {
+    ""
+  }
+
+  "{@timestamps()[0]}{routine} {@chore.verb} {@amount} {@chore.unit_and_name}"
+}
+
+// Returns how the line's message should end, or none if the line is right.
+fn Plan.message_end(self, earlier: [Plan]) -> Text? {
+  if @amount == 0 { return "it has to be more than 0" }
+  if not @chore.can_double { return none }
+  for timestamp in @timestamps() {
+    for i, other in earlier {
+      if other.amount > 0 and other.chore == @chore and other.timestamps().has(timestamp) {
+        return " at {timestamp}, on line {i + 1}"
+      }
+    }
+  }
+
+  none
+}
+
+test "each double is reported once, with its first shared timestamp and first earlier line" (
+  plans: List<Plan>,
+) {
+  var problems = List<Problem>()
+  _ = read(plans.map(plan => plan.line()).join("\n"), setup.read(alike_tank)) catch e {
+    problems = e.problems
+  }
+
+  var next = 0
+  for i, plan in plans {
+    ending = plan.message_end(plans[..i]) else continue
+    expect problems.get(next)?.line_number == i + 1
+    expect problems[next].message.ends_with(ending)
+    next += 1
+  }
+
+  expect problems.size == next
+}

@@ -55,6 +55,9 @@ fn estimate(options: Options) -> Text {
     }
   }
 
+  // No report counts one fertilizer, or one water, twice at a timestamp.
+  claim before report.render(_, history) { replay.has_no_doubles(history.events) }
+
   // There's no report if any part of either file isn't text.
   claim before report.render(_, _) {
     every io.read(_, _) returned contents { source.is_all_text(contents) }

@@ -123,6 +123,20 @@ spec fn keeps_written_ties(events: [Event]) -> Bool {
 
 pub spec fn is_on_the_minute(time: Moment) -> Bool { time.micros() % 60_000_000 == 0 }
 
+// No fertilizer is dosed twice at one timestamp, and no water is used for two changes at one.
+pub spec fn has_no_doubles(events: [Event]) -> Bool {
+  every later in 0..events.size {
+    every earlier in 0..later {
+      events[earlier].time != events[later].time
+        or match (events[earlier].action, events[later].action) {
+          (:dose(fertilizer, _, _), :dose(other, _, _)) => fertilizer != other
+          (:change(water, _, _), :change(other, _, _)) => water != other
+          else => true
+        }
+    }
+  }
+}
+
 // No nutrient is read by two lines at one timestamp.
 pub spec fn has_no_repeats(events: [Event]) -> Bool {
   every a in events {
