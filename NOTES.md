@@ -1,10 +1,7 @@
 # Notes
 
 ## Open questions
-- Should a repeating dose go before a water change or a test that's written below it and shares its
-  timestamp? The ticket says that it "takes its turn by its line's place in the log", but there that
-  would break rules 4 and 6, and show too low a level. So each time goes just where it would if it
-  were typed out at that line, by the order under "Other rules". That goes for top-ups too.
+None.
 
 ## Rules that must always hold
 1. A dose adds all of its nutrient mass, and never lowers a level.
@@ -22,6 +19,7 @@
 8. A repeating line's event happens exactly once on each of its days, and on no other.
 9. A repeating line that's a mistake is reported just once, with its line, and then no levels are
    shown.
+10. No report counts one fertilizer, or one water, twice at a timestamp.
 
 ## Other rules
 - A dose, a change or a top-up of 0 is an impossible amount, as is one larger than the tank. A
@@ -33,8 +31,11 @@
 - A timestamp is `YYYY-MM-DD HH:MM` on the user's own clock, with no time zone. The time is
   required, since a guess could put a dose on the wrong side of a water change.
 - Among events with the same timestamp, the tests come first in their written order, then the
-  changes in theirs, and then the doses and top-ups in theirs. Two identical lines are two events,
-  unless they're tests.
+  changes in theirs, and then the doses and top-ups in theirs. Each time of a repeating line goes
+  where it would if it were typed out at that line.
+- A double is reported once, along with the log's other mistakes. The earlier line counts if it can
+  be read, even if it's a double itself. Fertilizers and waters are told apart by their names, and
+  not by their contents.
 - A test that repeats a nutrient at one timestamp is reported along with the log's other mistakes,
   even if the two readings agree. The earlier line counts if it can be read, even if it's a repeat
   itself. A test with `every ... until ...` can't be read, so it doesn't count.

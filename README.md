@@ -125,6 +125,15 @@ no levels are shown:
     log.txt:3: impossible amount 150 L: it's more than the tank's 120 L of water
     aquadose: no levels are shown, since they could be wrong
 
+So is a double, since the log can't say which line you meant. That's a line that doses the same
+fertilizer as an earlier line, or changes with the same water, at one of its timestamps, whatever
+the amounts. The message gives the first timestamp that's shared, and the first line that has it:
+
+    log.txt:2: fertilizer "KNO3" was already dosed at 2027-01-18 09:00, on line 1
+
+For two real doses or changes, give one a later minute. Different fertilizers, different waters,
+top-ups, and a fertilizer and a water with one name may share a timestamp.
+
 The exit code is 1 for such a mistake, 2 for a wrong command line or a file that can't be opened,
 and 3 if the report couldn't be written. If its reader stops early, as `head` does, the command ends
 quietly with 141.
@@ -140,7 +149,8 @@ quietly with 141.
 - A powder's nutrients may add up to more than 1000 mg/g, since you could track both N and NO3.
 - A line that's out of time order gets no warning, so a mistyped year moves its event.
 - A repeating line is replayed up to its DATE, even if that's still to come, so the last row may not
-  be today's. Two lines that overlap get no warning, and both happen.
+  be today's.
+- A double at another time isn't caught, even if it's a minute later. Both lines happen.
 - A comment that holds an event gets no warning. If the log ends in a comment with no line ending,
   an event that's added by `>>` becomes part of it.
 - A trace dose can show as 0.000, though it's counted toward later rows.
@@ -166,6 +176,8 @@ Proved about reading the files:
   - a dose, a change or a top-up whose amount isn't above 0, or is more than the whole tank;
   - a test that lists nothing, has a reading outside its range, or lists a nutrient that was already
     read at that timestamp;
+  - a line that doses a fertilizer, or changes with a water, at a timestamp when an earlier line
+    that can be read does too;
   - a repeating line that's a test, would happen more than 1,000 times, or breaks the rules for N
     and DATE.
 
@@ -195,6 +207,7 @@ Proved about the whole command:
 - The first table shows the replay of the two files that were given. It has a row for each event,
   with its line number, its words (unless it's a test) and the levels after it, rounded to three
   places with a half going up. If the log has no test, nothing follows it.
+- No report counts one fertilizer, or one water, twice at a timestamp.
 - If a mistake is found, nothing is printed on standard output and the exit code is 1. Apart from
   `--help`, an exit code of 0 means that the whole report was printed.
 
@@ -202,6 +215,7 @@ The proofs stop here, and the rest is only tested:
 - That a valid tank file is accepted, and which lines of a bad one are reported. The check for
   repeats and unknown nutrients is proved, but only once the lines have been read.
 - The command line, the wording of the messages and printing them, and exit codes 2, 3 and 141.
+- Which timestamp and which earlier line a double's message gives.
 - Printing the date and time in each row, including each of a repeating line's rows.
 - How each unit is spelled, the report's titles, and lining up its columns.
 - The words in a test's row, adding the second table to the report, the lines of averages, and that

@@ -5,7 +5,7 @@ import ./replay { Event }
 import ./routine as routines { DaysApart, Entry, Routine, max_times }
 import ./setup { Setup }
 import ./source { Mistake, Outcome, Problem }
-import ./tank { Action, Amount, Liters, Reading, Share }
+import ./tank { Action, Amount, Liters, Reading, Share, Subject }
 
 part events_rules
 
@@ -27,7 +27,7 @@ pub fn read(input: [u8], aquarium: Setup) -> List<Event> {
   // Anything but text may be damage that has replaced a dose.
   claim if succeeds { source.is_all_text(input) }
 
-  // Exactly the lines that record no event, or repeat a reading, are reported.
+  // Exactly the lines that record no event, or repeat an earlier line, are reported.
   claim if fails source.Rejected(e) { are_problems_of(input, aquarium, e.problems) }
 
   // No line is reported twice, however often it would happen.
@@ -49,94 +49,112 @@ pub fn read(input: [u8], aquarium: Setup) -> List<Event> {
       repeats(line, lines[earlier], aquarium)
         == (parsed[at] is :parsed(entry)
           and parsed[earlier] is :parsed(other)
-          and replay.clash(entry.event, other.event))
+          and routines.clash(entry, other))
     } by {
-      repeats_if_events_clash(line, lines[earlier], aquarium, parsed[at], parsed[earlier])
+      repeats_if_entries_clash(line, lines[earlier], aquarium, parsed[at], parsed[earlier])
     }
   }
 
   proof source.reports_each_line_once(lines, outcomes)
   entries = source.gather(outcomes)
   prove are_entries_of(input, aquarium, entries)
-  prove every entry in entries {
-    if entry.event.action is :test(_) { entry.routine is none }
-  }
-
   prove if setup.is_consistent(aquarium) {
     every entry in entries { entry.event.action.fits(aquarium.start.size) }
   }
 
   spec accepted = entries
   events = routines.expand(entries)
-  proof routines.no_reading_repeats(accepted, events)
+  proof routines.nothing_repeats(accepted, events)
   proof routines.times_stay_on_the_minute(accepted, events)
   events
 }
 
-// Refuses each test that lists a nutrient which an earlier line has read at the same timestamp.
+// Refuses each line that reads a nutrient, doses a fertilizer or changes with a water at a
+// timestamp when an earlier line does too.
 fn refuse_repeats(edit outcomes: [Outcome<Entry>], nutrients: [Text]) {
+  proved require every outcome in outcomes {
+    if outcome is :parsed(entry) { entry.ends_in_calendar() }
+  }
+
   claim every at in 0..outcomes.size { is_checked(old outcomes, at, outcomes[at]) }
 
   spec given = outcomes
   var first_lines = FirstLines()
   for at, edit outcome in outcomes {
-    invariant every when: Moment {
-      every column: Size {
-        first_lines.has((when, column)) == any i in 0..at {
+    invariant every subject: Subject {
+      every when: Moment {
+        is_noted(first_lines, subject, when) == any i in 0..at {
           given[i] is :parsed(done)
-            and done.event.time == when
-            and tank.reads(done.event.action, column)
+            and tank.is_about(done.event.action, subject)
+            and routines.is_due(done, when)
         }
       }
     }
 
     :parsed(entry) = outcome else continue
-    problem = repeat_in(entry.event, first_lines, nutrients)
-    note_readings(edit first_lines, entry.event)
-    if problem is some(repeat) { outcome = :refused(repeat) }
+    line_number = entry.event.line_number
+    subjects = entry.event.action.subjects()
+    timestamps = entry.timestamps()
+    repeat = first_repeat(first_lines, subjects, timestamps)
+    note_line(edit first_lines, line_number, subjects, timestamps)
+    if repeat is some(found) {
+      outcome = :refused(Problem { line_number, message: found.message(nutrients) })
+    }
   }
 }
 
-// The first line that read each nutrient's column at each timestamp.
-type FirstLines = Map<(Moment, Size), Int>
+// The first line that has each subject at each timestamp.
+type FirstLines = Map<Subject, Map<Moment, Int>>
 
-fn repeat_in(event: Event, first_lines: FirstLines, nutrients: [Text]) -> Problem? {
-  claim (result is not none)
-    == (event.action is :test(listed)
-      and any reading in listed { first_lines.has((event.time, reading.column)) })
-  claim if result is some(problem) { problem.line_number == event.line_number }
+data Repeat { subject: Subject, when: Moment, first_line: Int }
 
-  :test(readings) = event.action else return none
-  for reading in readings {
-    first = first_lines.get((event.time, reading.column)) else continue
-    message = "{nutrients[reading.column]} was already read at this time, on line {first}"
-    return Problem { line_number: event.line_number, message }
+fn first_repeat(first_lines: FirstLines, subjects: [Subject], timestamps: [Moment]) -> Repeat? {
+  claim (result is not none) == any subject in subjects {
+    any when in timestamps { is_noted(first_lines, subject, when) }
+  }
+
+  for subject in subjects {
+    lines = first_lines.get(subject) else continue
+    for when in timestamps {
+      if lines.get(when) is some(first_line) { return Repeat { subject, when, first_line } }
+    }
   }
 
   none
 }
 
-fn note_readings(edit first_lines: FirstLines, event: Event) {
-  claim every when: Moment {
-    every column: Size {
-      first_lines.has((when, column))
-        == ((old first_lines).has((when, column))
-          or (when == event.time and tank.reads(event.action, column)))
-    }
-  }
+fn note_line(
+  edit first_lines: FirstLines,
+  line_number: Int,
+  subjects: [Subject],
+  timestamps: [Moment],
+) {
+  claim has_noted(old first_lines, subjects, timestamps, first_lines)
 
-  :test(readings) = event.action else return
-  for at, reading in readings {
-    invariant every when: Moment {
-      every column: Size {
-        first_lines.has((when, column))
-          == ((old first_lines).has((when, column))
-            or (when == event.time and any done in readings[..at] { done.column == column }))
+  for at, subject in subjects {
+    invariant has_noted(old first_lines, subjects[..at], timestamps, first_lines)
+
+    edit lines = first_lines.get_or_insert(subject, Map())
+    spec before = lines
+    for i, when in timestamps {
+      invariant every noted: Moment {
+        lines.has(noted) == (before.has(noted) or timestamps[..i].has(noted))
       }
-    }
 
-    _ = first_lines.get_or_insert((event.time, reading.column), event.line_number)
+      _ = lines.get_or_insert(when, line_number)
+    }
   }
+}
+
+fn Repeat.message(self, nutrients: [Text]) -> Text {
+  timestamp = replay.timestamp_text(@when)
+  done = match @subject {
+    :nutrient(column) => "{nutrients[column]} was already read at this time"
+    :fertilizer(name) => "fertilizer \"{name}\" was already dosed at {timestamp}"
+    :water(name) => "water \"{name}\" was already used for a change at {timestamp}"
+  }
+
+  "{done}, on line {@first_line}"
 }
 
 fn parse_entry(line_number: Int, text: Str, aquarium: Setup) -> Entry {

@@ -25,7 +25,7 @@ test "each kind of event is read" {
     2027-01-04 09:00 dose 5mL  Potash Plus  # the new bottle
 
     2027-01-04 09:00 change 25% tap
-    2027-01-04 09:00 change 30 L tap
+    2027-01-04 09:01 change 30 L tap
     2027-01-04 09:00 top-up 2 L
     1970-01-02 01:30 top-up
     """)
@@ -136,6 +136,23 @@ test "a repeated reading is reported along with the other mistakes, in their ord
       1: impossible amount -1 ppm: a level is from 0 to 1000000 ppm
       3: K was already read at this time, on line 2
       4: unknown water "rain" (the tank file has tap)
+      """
+}
+
+test "a double is reported along with the other mistakes, and counts for the lines after it" {
+  expect problems_in("""
+    2027-01-18 09:00 dose 1 g KNO3
+    2027-01-11 09:00 dose 1 mL KNO3
+    2027-01-11 09:00 dose 1 g KNO3
+    2027-01-04 09:00 every 7 days until 2027-01-25 dose 2 g KNO3
+    2027-01-25 09:00 dose 1 g KNO3
+    2027-01-18 09:00 dose 1 g KNO3
+    """)
+    == """
+      2: "KNO3" is dosed in g, not in mL
+      4: fertilizer "KNO3" was already dosed at 2027-01-11 09:00, on line 3
+      5: fertilizer "KNO3" was already dosed at 2027-01-25 09:00, on line 4
+      6: fertilizer "KNO3" was already dosed at 2027-01-18 09:00, on line 1
       """
 }
 

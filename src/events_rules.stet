@@ -38,13 +38,13 @@ spec fn is_accepted(lines: [source.Line], at: Int, aquarium: Setup) -> Bool {
     and every earlier in 0..at { not repeats(lines[at], lines[earlier], aquarium) }
 }
 
-// Each line is valid by itself, and both read some nutrient at the same timestamp.
+// Each line is valid by itself, and both have some nutrient, fertilizer or water at one timestamp.
 spec fn repeats(line: source.Line, earlier: source.Line, aquarium: Setup) -> Bool {
   line.words() is some(text) and earlier.words() is some(earlier_text) and any entry: Entry {
     any other: Entry {
       records(text, aquarium, entry)
         and records(earlier_text, aquarium, other)
-        and replay.clash(entry.event, other.event)
+        and routines.clash(entry, other)
     }
   }
 }
@@ -53,12 +53,31 @@ spec fn repeats(line: source.Line, earlier: source.Line, aquarium: Setup) -> Boo
 spec fn is_checked(outcomes: [Outcome<Entry>], at: Int, checked: Outcome<Entry>) -> Bool {
   0 <= at < outcomes.size
     and if outcomes[at] is :parsed(entry) and any earlier in 0..at {
-      outcomes[earlier] is :parsed(other) and replay.clash(entry.event, other.event)
+      outcomes[earlier] is :parsed(other) and routines.clash(entry, other)
     } {
       checked is :refused(problem) and problem.line_number == entry.event.line_number
     } else {
       identical(checked, outcomes[at])
     }
+}
+
+spec fn is_noted(first_lines: FirstLines, subject: Subject, when: Moment) -> Bool {
+  first_lines.get(subject) is some(lines) and lines.has(when)
+}
+
+// `after` has what `before` did, and each of the subjects at each of the timestamps.
+spec fn has_noted(
+  before: FirstLines,
+  subjects: [Subject],
+  timestamps: [Moment],
+  after: FirstLines,
+) -> Bool {
+  every subject: Subject {
+    every when: Moment {
+      is_noted(after, subject, when)
+        == (is_noted(before, subject, when) or (subjects.has(subject) and timestamps.has(when)))
+    }
+  }
 }
 
 spec fn is_outcome_of(line: source.Line, aquarium: Setup, outcome: Outcome<Entry>) -> Bool {
@@ -70,13 +89,17 @@ spec fn is_outcome_of(line: source.Line, aquarium: Setup, outcome: Outcome<Entry
   }
 }
 
-// A line leaves no choice of when its event is, or of which nutrients it reads.
+// A line leaves no choice of when it happens, or of which nutrients, fertilizer or water it has.
 proof fn records_agree(text: Str, aquarium: Setup, a: Entry, b: Entry) {
   about records(text, aquarium, a), records(text, aquarium, b)
 
   require records(text, aquarium, a), records(text, aquarium, b)
 
-  claim a.event.time == b.event.time
+  claim a.event.time == b.event.time and a.routine == b.routine
+  claim every subject: Subject {
+    tank.is_about(a.event.action, subject) == tank.is_about(b.event.action, subject)
+  }
+
   claim (a.event.action is :test(_)) == (b.event.action is :test(_))
   claim if a.event.action is :test(readings) and b.event.action is :test(others) {
     readings.size == others.size
@@ -84,7 +107,7 @@ proof fn records_agree(text: Str, aquarium: Setup, a: Entry, b: Entry) {
   }
 }
 
-proof fn repeats_if_events_clash(
+proof fn repeats_if_entries_clash(
   line: source.Line,
   earlier: source.Line,
   aquarium: Setup,
@@ -95,7 +118,7 @@ proof fn repeats_if_events_clash(
   claim repeats(line, earlier, aquarium)
     == (outcome is :parsed(entry)
       and earlier_outcome is :parsed(other)
-      and replay.clash(entry.event, other.event))
+      and routines.clash(entry, other))
 }
 
 spec fn is_valid(line: source.Line, aquarium: Setup) -> Bool {

@@ -100,6 +100,7 @@ fn estimate(options: Options) -> Text {
     }
   }
 
+  proof replay.nothing_is_doubled(history, logged, aquarium.start, aquarium.volume)
   report.render(aquarium, history)
 }
 

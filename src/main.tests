@@ -283,7 +283,7 @@ test "a repeating dose takes its turn among the doses by its line's place" with 
   log = """
     2027-01-06 09:00 dose 1 mL Mix
     2027-01-04 09:00 every 2 days until 2027-01-08 dose 2 mL Potash Plus
-    2027-01-06 09:00 dose 3 mL Mix
+    2027-01-06 09:00 dose 3 mL Max
     """
   stdout = """
     Estimated mg/L at full volume (100 L), ignoring what plants absorb
@@ -293,11 +293,23 @@ test "a repeating dose takes its turn among the doses by its line's place" with 
     2027-01-04 09:00     2  dose 2 mL Potash Plus  20.000  11.000
     2027-01-06 09:00     1  dose 1 mL Mix          21.000  11.500
     2027-01-06 09:00     2  dose 2 mL Potash Plus  21.000  12.500
-    2027-01-06 09:00     3  dose 3 mL Mix          24.000  14.000
+    2027-01-06 09:00     3  dose 3 mL Max          24.000  14.000
     2027-01-08 09:00     2  dose 2 mL Potash Plus  24.000  15.000
 
     """
-  expect_run(two_fertilizers, log, CommandResult { stdout })
+  tank = "{two_fertilizers}\nfertilizer Max: NO3 100 mg/mL, K 50 mg/mL"
+  expect_run(tank, log, CommandResult { stdout })
+}
+
+test "a double is refused, whatever is written between the two lines" with scenarios {
+  log = """
+    2027-01-06 09:00 dose 1 mL Mix
+    2027-01-04 09:00 every 2 days until 2027-01-08 dose 2 mL Potash Plus
+    2027-01-06 09:00 dose 3 mL Mix
+    """
+  expect_run(two_fertilizers, log, refused([
+    `log:3: fertilizer "Mix" was already dosed at 2027-01-06 09:00, on line 1`,
+  ]))
 }
 
 test "every time counts toward the readings' figures" with scenarios {
@@ -506,8 +518,8 @@ test "damage that begins in a comment is reported, since it may have replaced li
     each((u8(0), "the line has a control character in it"), (u8(0xff), "the line isn't UTF-8 text"))
 
   damage = List.filled(512, fill)
-  dose = "2027-01-04 09:00 dose 1.5 g KNO3"
-  log = concat(["{dose}\n{dose}  # fed th", damage, " KNO3\n{dose}\n"])
+  doses = [4, 5, 6].map(day => "2027-01-0{day} 09:00 dose 1.5 g KNO3")
+  log = concat(["{doses[0]}\n{doses[1]}  # fed th", damage, " KNO3\n{doses[2]}\n"])
   expect_run(example_tank, log, refused(["log:2: {problem}"]))
 
   tank = concat(["volume: 120 L\nstart: K 5 mg/L\n# from the la", damage, " mg/g\n"])
@@ -517,7 +529,7 @@ test "damage that begins in a comment is reported, since it may have replaced li
 test "a dose that makes a level impossible is reported" with scenarios {
   expect_run(
     example_tank,
-    "2027-01-04 09:00 dose 100000 g KNO3\n".repeat(3),
+    [4, 5, 6].map(day => "2027-01-0{day} 09:00 dose 100000 g KNO3\n").join(""),
     refused(["log:2: impossible amount: this dose would take a level above 1000000 mg/L"]),
   )
 }

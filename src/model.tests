@@ -131,9 +131,27 @@ data Habit { days_apart: Days, last_day: Days } where days_apart > 0
 
 data Entry { when: When, step: Step, habit: Habit? = none }
 
-// Leaves out the readings that would be mistakes, any test that then has none, and a test's habit.
+// The minutes at which each fertilizer has been dosed, and each water used.
+type Supplied = Set<(Text, Int)>
+
+// Says whether the entry has a fertilizer or a water at a minute when `supplied` does, and adds it.
+fn is_double(entry: Entry, tank: Tank, edit supplied: Supplied) -> Bool {
+  supply = match entry.step {
+    :dose(_, choice) => "fertilizer {choice % tank.fertilizers.size}"
+    :percent_change(_, choice) | :liter_change(_, choice) => "water {choice % tank.waters.size}"
+    :top_up(_) | :test(_) => return false
+  }
+
+  turns = turns_of([entry])
+  is_shared = turns.any(turn => supplied.has((supply, turn.minute)))
+  for turn in turns { supplied.add((supply, turn.minute)) }
+  is_shared
+}
+
+// Leaves out doubles, the readings that would be mistakes, any test that then has none, and a
+// test's habit.
 fn without_mistakes(entries: [Entry], tank: Tank) -> List<Entry> {
-  var kept = List<Entry>(), seen = Set<(When, Nutrient)>()
+  var kept = List<Entry>(), seen = Set<(When, Nutrient)>(), supplied = Supplied()
   for entry in entries {
     if entry.step is :test(contents) {
       var readings = Contents()
@@ -144,7 +162,7 @@ fn without_mistakes(entries: [Entry], tank: Tank) -> List<Entry> {
       }
 
       if not readings.is_empty() { kept.push(Entry { when: entry.when, step: :test(readings) }) }
-    } else {
+    } else if not is_double(entry, tank, edit supplied) {
       kept.push(entry)
     }
   }
@@ -421,10 +439,15 @@ type AnyLine = good(Entry) | bad(Slip) | blank | comment
 
 test "exactly the bad lines are reported" (tank: Tank, lines: List<AnyLine>) with scenarios {
   var log = List<Text>(), places = List<Text>(), seen = Set<(When, Nutrient)>()
+  var supplied = Supplied()
   for i, line in lines {
-    if line is :bad(_) or (line is :good(entry) and is_bad_test(entry, tank, edit seen)) {
-      places.push("log:{i + 1}:")
+    is_mistake = match line {
+      :good(entry) => is_bad_test(entry, tank, edit seen) or is_double(entry, tank, edit supplied)
+      :bad(_) => true
+      :blank | :comment => false
     }
+
+    if is_mistake { places.push("log:{i + 1}:") }
 
     log.push(match line {
       :good(entry) => entry.line(tank)

@@ -1,4 +1,5 @@
 // Puts a log's events in order, and applies them one after another.
+import time
 import ./tank { Action, Level, Liters }
 
 // `time` is the reading of the user's own clock, with no time zone.
@@ -8,6 +9,12 @@ pub data Event { time: Moment, line_number: Int, description: Text, action: Acti
 pub data History { events: List<Event>, levels: List<List<Level>> }
 
 pub data LevelTooHigh { dose: Event }
+
+// Returns the timestamp as the log has it.
+pub fn timestamp_text(moment: Moment) -> Text {
+  clock = time.time_of_day(moment)
+  "{time.date(moment)} {clock.hour.zero_pad(2)}:{clock.minute.zero_pad(2)}"
+}
 
 // Among events with the same timestamp, tests go first and then water changes. Other ties stay as
 // they're written.
@@ -137,20 +144,15 @@ pub spec fn has_no_doubles(events: [Event]) -> Bool {
   }
 }
 
-// No nutrient is read by two lines at one timestamp.
+// No two lines have the same nutrient, fertilizer or water at one timestamp.
 pub spec fn has_no_repeats(events: [Event]) -> Bool {
   every a in events {
     every b in events {
-      if clash(a, b) { a.line_number == b.line_number }
+      if a.time == b.time and tank.have_same_subject(a.action, b.action) {
+        a.line_number == b.line_number
+      }
     }
   }
-}
-
-// Both are tests with the same timestamp, and some nutrient is in both.
-pub spec fn clash(a: Event, b: Event) -> Bool {
-  a.time == b.time
-    and a.action is :test(readings)
-    and any reading in readings { tank.reads(b.action, reading.column) }
 }
 
 spec fn is_test(event: Event) -> Bool { event.action is :test(_) }
@@ -179,6 +181,20 @@ spec fn stops_at(dose: Event, events: [Event], start: [Level], volume: Liters) -
       and levels.size < events.size
       and events[levels.size] == dose
       and tank.overflows(dose.action, levels_before(levels.size, start, levels), volume)
+  }
+}
+
+// If no two lines have the same subject at a timestamp, their history has no doubles.
+pub proof fn nothing_is_doubled(history: History, events: [Event], start: [Level], volume: Liters) {
+  require is_history_of(history, events, start, volume), has_no_repeats(events)
+  claim has_no_doubles(history.events)
+
+  prove every event in history.events {
+    match event.action {
+      :dose(name, _, _) => tank.is_about(event.action, :fertilizer(name))
+      :change(name, _, _) => tank.is_about(event.action, :water(name))
+      else => true
+    }
   }
 }
 

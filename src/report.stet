@@ -1,8 +1,7 @@
 // Lays out the levels after each event as a table, and then the readings as another.
-import time
 import unicode { Align }
 import ./quantity { Quantity }
-import ./replay { History }
+import ./replay { History, timestamp_text }
 import ./setup { Setup }
 import ./tank { Level }
 import ./usage { Comparison }
@@ -118,11 +117,6 @@ fn level_text(level: Level) -> Text {
 
   shown = ShownLevel.from_decimal(level, :half_up) else panic("a level fits with fewer places")
   shown.text()
-}
-
-fn timestamp_text(moment: Moment) -> Text {
-  clock = time.time_of_day(moment)
-  "{time.date(moment)} {clock.hour.zero_pad(2)}:{clock.minute.zero_pad(2)}"
 }
 
 // Below the headings and the starting levels, each event has one row, with the levels after it.

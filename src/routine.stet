@@ -1,6 +1,7 @@
 // Turns each line of the log into an event for every time that it happens.
 import time
 import ./replay { Event }
+import ./tank
 
 part routine_rules
 
@@ -16,6 +17,25 @@ pub data Routine { days_apart: DaysApart, span: Size }
 pub data Entry { event: Event, routine: Routine? }
 
 pub fn Routine.times(self) -> Int { @span / @days_apart + 1 }
+
+// Returns each time that the entry happens, earliest first.
+pub fn Entry.timestamps(self) -> List<Moment> {
+  proved require @ends_in_calendar()
+
+  claim every when: Moment { result.has(when) == is_due(self, when) }
+
+  routine = @routine else return [@event.time]
+  times = List.filled_by(routine.times(), n => @event.time + 24h * (n * routine.days_apart))
+  prove every when: Moment {
+    if is_due(self, when) { times.has(when) }
+  } by {
+    n = count_before(self, when)
+    counts_due_times(self, n, Event { ..@event, time: when })
+    prove times[n] == when
+  }
+
+  times
+}
 
 // Returns the events in the order of their entries, and each entry's in time order.
 pub fn expand(take entries: List<Entry>) -> List<Event> {

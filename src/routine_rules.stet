@@ -4,7 +4,7 @@ part of routine
 const day_micros = 86_400_000_000
 
 // An entry is due at its own timestamp, and with a routine, every N days from then until DATE.
-spec fn is_due(entry: Entry, when: Moment) -> Bool {
+pub spec fn is_due(entry: Entry, when: Moment) -> Bool {
   routine = entry.routine else return when == entry.event.time
   waited = when.micros() - entry.event.time.micros()
   0 <= waited <= routine.span * day_micros and waited % (routine.days_apart * day_micros) == 0
@@ -25,6 +25,12 @@ pub spec fn are_times_of(entries: [Entry], events: [Event]) -> Bool {
         if is_time_of(entry, event) { events.has(event) }
       }
     }
+}
+
+// The entries have the same nutrient, fertilizer or water, and there's a time when both are due.
+pub spec fn clash(a: Entry, b: Entry) -> Bool {
+  tank.have_same_subject(a.event.action, b.event.action)
+    and any when: Moment { is_due(a, when) and is_due(b, when) }
 }
 
 spec fn is_in_line_order(entries: [Entry]) -> Bool {
@@ -113,16 +119,10 @@ pub proof fn times_stay_on_the_minute(entries: [Entry], events: [Event]) {
   claim every event in events { replay.is_on_the_minute(event.time) }
 }
 
-pub proof fn no_reading_repeats(entries: [Entry], events: [Event]) {
+pub proof fn nothing_repeats(entries: [Entry], events: [Event]) {
   require are_times_of(entries, events)
-  require every entry in entries {
-    if entry.event.action is :test(_) { entry.routine is none }
-  }
-
   require every later in 0..entries.size {
-    every earlier in 0..later {
-      not replay.clash(entries[later].event, entries[earlier].event)
-    }
+    every earlier in 0..later { not clash(entries[later], entries[earlier]) }
   }
 
   claim replay.has_no_repeats(events)

@@ -32,6 +32,20 @@ pub type Action =
   | top_up
   | test(readings: List<Reading>)
 
+// What an action reads, doses or refills with. At one timestamp, only one line may have each.
+pub type Subject = nutrient(column: Size) | fertilizer(name: Text) | water(name: Text)
+
+pub fn Action.subjects(self) -> List<Subject> {
+  claim every subject: Subject { result.has(subject) == is_about(self, subject) }
+
+  match self {
+    :dose(name, _, _) => [:fertilizer(name)]
+    :change(name, _, _) => [:water(name)]
+    :top_up => []
+    :test(readings) => readings.map(reading => Subject.nutrient(reading.column))
+  }
+}
+
 // Returns none if the level would be impossibly high.
 fn dosed(level: Level, amount: Amount, strength: Strength, volume: Liters) -> Level? {
   claim if result is some(after) { is_dosed(level, after, amount, strength, volume) }
@@ -161,6 +175,19 @@ pub spec fn follows(action: Action, before: [Level], after: [Level], volume: Lit
 // The action is a test that lists this nutrient.
 pub spec fn reads(action: Action, column: Int) -> Bool {
   action is :test(readings) and any reading in readings { reading.column == column }
+}
+
+pub spec fn is_about(action: Action, subject: Subject) -> Bool {
+  match subject {
+    :nutrient(column) => reads(action, column)
+    :fertilizer(name) => action is :dose(dosed, _, _) and dosed == name
+    :water(name) => action is :change(used, _, _) and used == name
+  }
+}
+
+// Both read one nutrient, dose one fertilizer or change with one water, whatever the amounts.
+pub spec fn have_same_subject(a: Action, b: Action) -> Bool {
+  any subject: Subject { is_about(a, subject) and is_about(b, subject) }
 }
 
 // The action is a dose that would put more of some nutrient in the tank than 1,000,000 mg/L.

@@ -7,6 +7,7 @@ const tank_file = """
   fertilizer KNO3: NO3 613 mg/g, K 387 mg/g
   water tap: NO3 4 mg/L
   water RO: pure
+  water rain: pure
   """
 
 fn comparisons_in(log: Str) -> List<Comparison> {
@@ -71,7 +72,8 @@ test "a change with a reading's timestamp counts toward the next reading" {
 
 // Each dose adds 2.5541666... mg/L, and the three add exactly 7.6625.
 test "an exact half goes away from zero, though the replay has rounded the level up" {
-  log = "2027-01-01 09:00 test NO3 10 ppm\n" + "2027-01-01 09:00 dose 0.5 g KNO3\n".repeat(3)
+  log = "2027-01-01 09:00 test NO3 10 ppm\n"
+    + [0, 1, 2].map(minute => "2027-01-01 09:0{minute} dose 0.5 g KNO3\n").join("")
   expect last_figures(log + "2027-01-02 09:00 test NO3 20 ppm") == (-2.338, -2.338)
   expect last_figures(log + "2027-01-02 09:00 test NO3 15 ppm") == (2.663, 2.663)
 }
@@ -81,7 +83,7 @@ test "the counted days aren't rounded either" {
   log = """
     2027-01-01 09:00 test NO3 10.001 ppm
     2027-01-01 09:08 change 40 L RO
-    2027-01-01 09:08 change 30 L RO
+    2027-01-01 09:08 change 30 L rain
 
     """
   expect last_figures(log + "2027-01-02 09:04 test NO3 5 ppm") == (0.001, 0.001)

@@ -332,6 +332,8 @@ pub proof fn some_time_is_counted(
   events = history.events
 
   // At one timestamp, the later reading would have been refused as a repeat.
+  prove tank.is_about(events[from].action, :nutrient(column))
+    and tank.is_about(events[at].action, :nutrient(column))
   prove events[from].time < events[at].time
   last_minute_counts(events, from, at, at)
 }

@@ -71,15 +71,27 @@ awk 'BEGIN {
 "$PROGRAM" tank daily > out
 expect_equal "$(tail -n 1 out)" "NO3: average use -4.000 mg/L per day"
 
-# 300 lines that each happen the full 1,000 times. Each day's 100 changes come first and leave
-# 4 mg/L, and then its 200 doses add 0.1 mg/L each.
+# 300 lines that each happen the full 1,000 times, at a minute of their own. Each day's 100
+# changes come first and leave 4 mg/L, and then its 200 doses add 0.1 mg/L each.
 awk 'BEGIN {
-  for (line = 1; line <= 300; line++)
-    print "2027-01-01 09:00 every 1 day until 2029-09-26",
+  for (line = 1; line <= 300; line++) {
+    minute = line % 3 ? 540 + line : line / 3
+    printf "2027-01-01 %02d:%02d every 1 day until 2029-09-26 %s\n", minute / 60, minute % 60,
       (line % 3 ? "dose 0.1 mL Nitro" : "change 50% tap")
+  }
 }' > routines
 
 "$PROGRAM" tank routines > out
 expect_equal "$(awk 'END { print NR }' out)" 300004
 expect_equal "$(awk 'NR > 4 && !seen[$1, $3]++ { count++ } END { print count }' out)" 300000
-expect_equal "$(tail -n 1 out | tr -s ' ')" "2029-09-26 09:00 299 dose 0.1 mL Nitro 24.000"
+expect_equal "$(tail -n 1 out | tr -s ' ')" "2029-09-26 13:59 299 dose 0.1 mL Nitro 24.000"
+
+# If they're pasted twice, each of the later lines is reported once.
+cat routines routines > pasted
+code=0
+"$PROGRAM" tank pasted > out 2> err || code=$?
+expect_equal "$code" 1
+expect_equal "$(cat out)" ""
+expect_equal "$(grep -c '^pasted:' err)" 300
+expect_equal "$(head -n 1 err)" \
+  'pasted:301: fertilizer "Nitro" was already dosed at 2027-01-01 09:01, on line 1'
