@@ -526,6 +526,24 @@ test "damage that begins in a comment is reported, since it may have replaced li
   expect_run(tank, "", refused(["tank:3: {problem}"]))
 }
 
+test "a DEL can't hide a dose in a comment" with scenarios {
+  log = "2027-01-04 09:00 top-up # note\u{7f}2027-01-05 09:00 dose 1.5 g KNO3\n"
+  expect_run(example_tank, log, refused(["log:1: the line has a control character in it"]))
+}
+
+test "a DEL in a nutrient's name is reported" with scenarios {
+  tank = "volume: 1 L\nstart: K\u{7f} 0 ppm\n"
+  expect_run(tank, "", refused(["tank:2: the line has a control character in it"]))
+}
+
+test "a form feed or an extra CR at either end of a line is reported" with scenarios {
+  (before, after) = each(("\u{c}", "\n"), ("\r", "\n"), ("", "\u{c}\n"), ("", "\r\r\n"), ("", "\r"))
+  problem = "lines have to end with LF or CR LF"
+  log = "{before}2027-01-04 09:00 top-up{after}"
+  expect_run(example_tank, log, refused(["log:1: {problem}"]))
+  expect_run("volume: 1 L\r\n{before}start: K 0 ppm{after}", "", refused(["tank:2: {problem}"]))
+}
+
 test "a dose that makes a level impossible is reported" with scenarios {
   expect_run(
     example_tank,
