@@ -219,7 +219,15 @@ pub spec fn Line.words(self) -> Str? {
 
 // The whole file is plain text, including its comments.
 pub spec fn is_all_text(input: [u8]) -> Bool {
-  every line in written_lines(input) { is_plain_text(line.trim()) }
+  has_no_control_codes(input) and every line in written_lines(input) { is_plain_text(line.trim()) }
+}
+
+// This lists what a file may have, byte by byte, so that no slip in splitting or trimming its lines
+// can let a control code through.
+spec fn has_no_control_codes(input: [u8]) -> Bool {
+  every at, byte in input {
+    byte is ' '..='~' | 0x80..=0xff | '\t' | '\n' or (byte == '\r' and input.get(at + 1) == '\n')
+  }
 }
 
 spec fn is_plain_text(line: [u8]) -> Bool {

@@ -33,6 +33,29 @@ test "lines with another kind of ending can't hide in a comment" {
   expect rejected_lines("dose # January{end}dose") == [1]
 }
 
+// Three lines, of which the second is blank and the last has no line ending.
+const sample: List<Text> = [" a b # c", "", "# d"]
+
+// Returns the sample with `extra` at one place in one of its lines.
+fn sample_with(extra: [u8], index: Int, at: Int, ending: Str) -> List<u8> {
+  var changed = sample.map(line => copy line.bytes)
+  changed[index] = concat([changed[index][..at], extra, changed[index][at..]])
+  changed.join(ending.bytes)
+}
+
+test "every control code but a tab and a line ending is reported, wherever it is" {
+  ending = each("\n", "\r\n")
+  index = each(0..sample.size)
+  for at in 0..=sample[index].size {
+    for code in 0..128 {
+      makes_cr_lf = code == '\r' and at == sample[index].size and index < 2 and ending == "\n"
+      is_allowed = code is ' '..='~' | '\t' | '\n' or makes_cr_lf
+      rejected = rejected_lines(sample_with([u8(code)], index, at, ending))
+      expect if is_allowed { rejected.is_empty() } else { rejected == [index + 1] }
+    }
+  }
+}
+
 test "a comment may have any text, but has to be UTF-8" {
   expect numbered("#\t25 °C\r\na # 硝酸 🐟\r\n") == ["2 a"]
   expect rejected_lines(concat(["a\n# 25 ", [0xb0], "C\n"])) == [2]
