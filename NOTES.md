@@ -20,6 +20,7 @@ None.
 9. A repeating line that's a mistake is reported just once, with its line, and then no levels are
    shown.
 10. No report counts one fertilizer, or one water, twice at a timestamp.
+11. A line with a forbidden control code is reported with its number, and then no levels are shown.
 
 ## Other rules
 - A dose, a change or a top-up of 0 is an impossible amount, as is one larger than the tank. A
@@ -49,9 +50,9 @@ None.
   gives twice.
 - The tank file's lines are compared with each other only once all of them can be read, and the log
   is checked only once the tank file has no mistakes.
-- Both files are UTF-8, and their lines end with LF or CR LF. A line with an ASCII control code
-  other than a tab is a mistake. All of that goes for comments too, since damage that begins in one
-  may have replaced the lines after it.
+- Both files are UTF-8, and their lines end with LF or CR LF. Any other ASCII control code but a tab
+  is forbidden, including DEL, a form feed and a CR that ends the file. All of that goes for blank
+  lines and comments too, since damage that begins in one may have replaced the lines after it.
 - Every figure is shown to three places, with a half going away from zero, and never as `-0.000`.
 - Estimate is the level in the first table's row before the test, which was rounded up in the ninth
   place at each event. Used, Per day and the averages are worked out with no rounding at all.

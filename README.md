@@ -159,10 +159,9 @@ quietly with 141.
 
 Proved about reading the files:
 - Only blank lines and comments are skipped. Every other line is read once, under its own number.
-- A file is refused if any of it isn't UTF-8 or has a control code other than a tab, even in a
-  comment. The exceptions are DEL, and a form feed or an extra CR at either end of a line. Damage
-  that leaves readable lines can't be seen, as when a file is cut short between two lines, or just
-  before a comma in a list of nutrients.
+- A file is refused if any of it isn't UTF-8, or has an ASCII control code other than a tab and a
+  line's LF or CR LF, even in a comment. Damage that leaves readable lines can't be seen, as when a
+  file is cut short between two lines, or just before a comma in a list of nutrients.
 - If the tank file is accepted, the volume, the starting levels and each fertilizer and water are
   what its lines say. Each amount goes to its own nutrient, and one that isn't listed is 0.
 - Each line of the log that doesn't repeat becomes one event, with that line's time and amount, and

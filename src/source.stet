@@ -12,30 +12,32 @@ pub data Rejected { problems: List<Problem> }
 pub data Line { number: Int, bytes: [u8] }
 
 const byte_order_mark: [u8; 3] = [0xef, 0xbb, 0xbf]
+const delete: u8 = 0x7f
 
 // Returns every line that isn't blank or a comment.
 pub fn lines(input: [u8]) -> List<Line> {
   claim are_lines_of(input, result)
+  claim if every line in result { is_plain_text(line.bytes) } { is_all_text(input) }
 
-  var found = List<Line>(), number = 0
-  for raw in (input.strip_prefix(byte_order_mark) else input).split('\n') {
-    invariant _rest.remaining() == written_lines(input)[number..]
-    invariant are_lines_among(written_lines(input), number, found)
+  text = input.strip_prefix(byte_order_mark) else input
+  var found = List<Line>()
+  for at, line in text.lines() {
+    invariant are_lines_among(written_lines(input), at, found)
 
-    number += 1
-    bytes = without_comment(raw.trim())
-    if not bytes.is_empty() { found.push(Line { number, bytes }) }
+    // A flawed line is kept whole, to be refused. Trimming could remove its flaw, and a comment
+    // mustn't swallow damage, or what looks like the next line.
+    bytes = if flaw_in(line) is none { without_comment(line.trim()) } else { line }
+    if not bytes.is_empty() { found.push(Line { number: at + 1, bytes }) }
   }
 
+  proof plain_lines_have_no_control_codes(text)
   found
 }
 
 // Within a line, only a # that stands alone begins a comment, so that "Mix #2" isn't read as "Mix".
 fn without_comment(line: [u8]) -> [u8] {
-  claim result == content(line)
+  claim result == before_comment(line)
 
-  // This line will be refused. A comment mustn't swallow damage, or what looks like the next line.
-  if flaw_in(line) is not none { return line }
   if line.starts_with("#") { return line[..0] }
 
   for at in 1..line.size {
@@ -52,7 +54,7 @@ fn flaw_in(line: [u8]) -> Text? {
 
   if line.utf8() is none { return "the line isn't UTF-8 text" }
   if has_stray_break(line) { return "lines have to end with LF or CR LF" }
-  if line.any(byte => byte < ' ' and byte != '\t') {
+  if line.any(byte => (byte < ' ' and byte != '\t') or byte == delete) {
     return "the line has a control character in it"
   }
 
@@ -165,9 +167,10 @@ pub fn gather<T: Owned>(take outcomes: List<Outcome<T>>) -> List<T> {
   parsed
 }
 
-// The file's lines as an editor numbers them, from 1, including blank lines and comments.
+// The file's lines as an editor numbers them, from 1, including blank lines and comments. Each is
+// without its LF or CR LF.
 spec fn written_lines(input: [u8]) -> List<List<u8>> {
-  (if input.starts_with([0xef, 0xbb, 0xbf]) { input[3..] } else { input }).parts('\n')
+  (if input.starts_with([0xef, 0xbb, 0xbf]) { input[3..] } else { input }).line_list()
 }
 
 spec fn looks_like_two_lines(line: [u8]) -> Bool {
@@ -185,10 +188,13 @@ spec fn is_comment_mark(line: [u8], at: Int) -> Bool {
     and (at == 0 or (line[at - 1].is_space() and (at == line.size - 1 or line[at + 1].is_space())))
 }
 
-// What comes before a line's comment. Only plain text can have one.
-spec fn content(line: [u8]) -> [u8] {
-  if not is_plain_text(line) { return line }
+spec fn before_comment(line: [u8]) -> [u8] {
   line[..range_list(0, line.size).find_where(at => is_comment_mark(line, at)) else line.size]
+}
+
+// What a line says. Only plain text can have a comment, or spaces around it.
+spec fn content(line: [u8]) -> [u8] {
+  if is_plain_text(line) { before_comment(line.trim()) } else { line }
 }
 
 // `found` has each line of the file that says something, once, in order and under its own number.
@@ -200,12 +206,12 @@ pub spec fn are_lines_of(input: [u8], found: [Line]) -> Bool {
 spec fn are_lines_among(written: [List<u8>], count: Int, found: [Line]) -> Bool {
   0 <= count <= written.size
     and every i in 0..count {
-      content(written[i].trim()).size == 0 or any line in found { line.number == i + 1 }
+      content(written[i]).size == 0 or any line in found { line.number == i + 1 }
     }
     and every line in found {
       1 <= line.number <= count
         and line.bytes.size > 0
-        and line.bytes == content(written[line.number - 1].trim())
+        and line.bytes == content(written[line.number - 1])
     }
     and every later in 0..found.size {
       every earlier in 0..later { found[earlier].number < found[later].number }
@@ -219,7 +225,7 @@ pub spec fn Line.words(self) -> Str? {
 
 // The whole file is plain text, including its comments.
 pub spec fn is_all_text(input: [u8]) -> Bool {
-  has_no_control_codes(input) and every line in written_lines(input) { is_plain_text(line.trim()) }
+  has_no_control_codes(input) and every line in written_lines(input) { is_plain_text(line) }
 }
 
 // This lists what a file may have, byte by byte, so that no slip in splitting or trimming its lines
@@ -233,7 +239,14 @@ spec fn has_no_control_codes(input: [u8]) -> Bool {
 spec fn is_plain_text(line: [u8]) -> Bool {
   is_utf8(line)
     and not looks_like_two_lines(line)
-    and every byte in line { byte >= ' ' or byte == '\t' }
+    and every byte in line { byte is ' '..='~' | 0x80..=0xff | '\t' }
+}
+
+proof fn plain_lines_have_no_control_codes(text: [u8]) {
+  claim if every line in text.line_list() { is_plain_text(line) } { has_no_control_codes(text) }
+
+  end = text.find_or_end('\n')
+  if end < text.size { plain_lines_have_no_control_codes(text[end + 1..]) }
 }
 
 spec fn problem_in<T: Exact>(line: Line, parse: fn(Int, Str) -> T fails Mistake) -> Problem? {
