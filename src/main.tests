@@ -153,6 +153,71 @@ test "each nutrient counts days from its own readings, and averages follow the s
   expect_run(two_nutrients, log, CommandResult { stdout })
 }
 
+test "tests an hour apart give no use per day, and no average" with scenarios {
+  log = """
+    2027-01-03 09:00 test NO3 20 ppm
+    2027-01-03 09:30 change 50% tap
+    2027-01-03 10:00 test NO3 10 ppm
+    """
+  stdout = """
+    Estimated mg/L at full volume (120 L), ignoring what plants absorb
+
+    Time              Line  Event              NO3      K     Fe
+                            start           10.000  5.000  0.000
+    2027-01-03 09:00     1  test NO3        20.000  5.000  0.000
+    2027-01-03 09:30     2  change 50% tap  12.500  3.500  0.000
+    2027-01-03 10:00     3  test NO3        10.000  3.500  0.000
+
+    Readings in mg/L, against the estimate just before each
+
+    Time              Line  Nutrient  Estimate  Reading     Used  Per day
+    2027-01-03 09:00     1  NO3         10.000   20.000  -10.000        -
+    2027-01-03 10:00     3  NO3         12.500   10.000    2.500        -
+
+    """
+  expect_run(example_tank, log, CommandResult { stdout })
+}
+
+test "6 counted hours are enough for a use per day, and fewer still count toward an average"
+    with scenarios {
+  log = """
+    2027-01-03 08:00 test NO3 20 ppm, K 6 ppm
+    2027-01-03 16:00 change 50% RO
+    2027-01-03 17:59 test K 2.5 ppm
+    2027-01-03 18:00 test NO3 9.5 ppm
+    2027-01-03 18:00 test Fe 0 ppm
+    2027-01-03 19:00 test K 2.4 ppm, Fe 0 ppm
+    """
+  stdout = """
+    Estimated mg/L at full volume (120 L), ignoring what plants absorb
+
+    Time              Line  Event             NO3      K     Fe
+                            start          10.000  5.000  0.000
+    2027-01-03 08:00     1  test NO3, K    20.000  6.000  0.000
+    2027-01-03 16:00     2  change 50% RO  10.000  3.000  0.000
+    2027-01-03 17:59     3  test K         10.000  2.500  0.000
+    2027-01-03 18:00     4  test NO3        9.500  2.500  0.000
+    2027-01-03 18:00     5  test Fe         9.500  2.500  0.000
+    2027-01-03 19:00     6  test K, Fe      9.500  2.400  0.000
+
+    Readings in mg/L, against the estimate just before each
+
+    Time              Line  Nutrient  Estimate  Reading     Used  Per day
+    2027-01-03 08:00     1  NO3         10.000   20.000  -10.000        -
+    2027-01-03 08:00     1  K            5.000    6.000   -1.000        -
+    2027-01-03 17:59     3  K            3.000    2.500    0.500        -
+    2027-01-03 18:00     4  NO3         10.000    9.500    0.500    2.000
+    2027-01-03 18:00     5  Fe           0.000    0.000    0.000        -
+    2027-01-03 19:00     6  K            2.500    2.400    0.100        -
+    2027-01-03 19:00     6  Fe           0.000    0.000    0.000        -
+
+    NO3: average use 2.000 mg/L per day
+    K: average use 2.057 mg/L per day
+
+    """
+  expect_run(example_tank, log, CommandResult { stdout })
+}
+
 test "a minute after a complete change counts as just that minute" with scenarios {
   log = """
     2027-04-01 08:00 test NO3 20 mg/L
@@ -176,7 +241,7 @@ test "a minute after a complete change counts as just that minute" with scenario
 
     Time              Line  Nutrient  Estimate  Reading    Used  Per day
     2027-04-01 08:00     1  NO3         20.000   20.000   0.000        -
-    2027-04-20 08:01     4  NO3         10.000    9.990   0.010   14.400
+    2027-04-20 08:01     4  NO3         10.000    9.990   0.010        -
     2027-04-21 20:01     5  NO3          9.990   13.000  -3.010   -2.007
 
     NO3: average use -1.999 mg/L per day
