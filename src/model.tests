@@ -5,10 +5,12 @@ import server/scenarios { CommandResult, run_command }
 import ./main
 
 // With so few timestamps, many events share one. A routine from `morning` can land on `week_later`.
+// `dawn` is 6 hours after one of them, and a minute more or less after two others.
 table When      | year: Int | month: Int | day: Int | clock: Str | minute: Int {
   new_years_eve | 2026      | 12         | 31       | "23:59"    | -1
   midnight      | 2027      | 1          | 1        | "00:00"    | 0
   minute_later  | 2027      | 1          | 1        | "00:01"    | 1
+  dawn          | 2027      | 1          | 1        | "06:00"    | 360
   morning       | 2027      | 1          | 1        | "09:00"    | 540
   week_later    | 2027      | 1          | 8        | "09:00"    | 10_620
   far_future    | 9999      | 1          | 1        | "00:00"    | 4_192_866_720
@@ -324,9 +326,11 @@ fn expect_levels(row: Str, masses: [F64], volume: F64) {
   }
 }
 
-// One nutrient's mg in the tank, and the days since its last reading, which are none until it has
-// one.
-data Tally { mass: F64, days: F64? = none, total_used: F64 = 0.0, total_days: F64 = 0.0 }
+// One nutrient's mg in the tank, and the counted minutes since its last reading, which are none
+// until it has one.
+data Tally { mass: F64, minutes: F64? = none, total_used: F64 = 0.0, total_minutes: F64 = 0.0 }
+
+const six_hours = 360.0
 
 fn share_that_stays(step: Step, tank: Tank) -> F64 {
   whole = match step {
@@ -348,10 +352,11 @@ fn expect_usage(lines: [Str], tank: Tank, entries: [Entry]) {
   var minute = 0, next = if entries.any(entry => entry.step is :test(_)) { 4 } else { 0 }
   for turn in replay_order(entries) {
     entry = entries[turn.index]
-    waited = F64(turn.minute - minute) / 1440.0
+    waited = F64(turn.minute - minute)
     minute = turn.minute
     for _, edit tally in tallies {
-      tally.days = tally.days.map(days => (days + waited) * share_that_stays(entry.step, tank))
+      tally.minutes =
+        tally.minutes.map(minutes => (minutes + waited) * share_that_stays(entry.step, tank))
     }
 
     if entry.step is :test(contents) {
@@ -369,12 +374,12 @@ fn expect_usage(lines: [Str], tank: Tank, entries: [Entry]) {
     }
   }
 
-  if tallies.any((_, tally) => tally.total_days > 0.0) { next += 1 }
+  if tallies.any((_, tally) => tally.total_minutes >= six_hours) { next += 1 }
   for nutrient, tally in tallies {
-    if tally.total_days == 0.0 { continue }
+    if tally.total_minutes < six_hours { continue }
     average =
       lines[next].trim_prefix("{nutrient.symbol}: average use ").trim_suffix(" mg/L per day")
-    expect is_shown_as(average, tally.total_used / tally.total_days)
+    expect is_shown_as(average, tally.total_used * 1440.0 / tally.total_minutes)
     next += 1
   }
 
@@ -386,15 +391,18 @@ fn Tally.expect_reading(edit self, cells: [Str], estimate: F64, reading: F64) {
   expect cells.size == 4
   expect is_shown_as(cells[0], estimate) and is_shown_as(cells[1], reading)
   expect is_shown_as(cells[2], used)
-  if @days is some(days) {
-    expect is_shown_as(cells[3], used / days)
-    @total_used += used
-    @total_days += days
+  if @minutes is some(minutes) and minutes >= six_hours {
+    expect is_shown_as(cells[3], used * 1440.0 / minutes)
   } else {
     expect cells[3] == "-"
   }
 
-  @days = 0.0
+  if @minutes is some(minutes) {
+    @total_used += used
+    @total_minutes += minutes
+  }
+
+  @minutes = 0.0
 }
 
 type Slip =

@@ -103,6 +103,8 @@ fn reading_row(aquarium: Setup, comparison: Comparison) -> List<Text> {
 }
 
 fn average_lines(aquarium: Setup, comparisons: [Comparison]) -> List<Text> {
+  claim are_averages(result, aquarium.nutrients, comparisons)
+
   var lines = List<Text>()
   for column, nutrient in aquarium.nutrients {
     total = usage.total_loss(comparisons, column) else continue
@@ -145,11 +147,18 @@ spec fn shows_comparison(cells: [Text], aquarium: Setup, comparison: Comparison)
     and is_shown_as(comparison.estimate, cells[3])
     and is_shown_as(comparison.reading.level, cells[4])
     and shows_figure(cells[5], loss.mass.value(), loss.scale.value(), aquarium)
-    and if comparison.is_first {
+    and if comparison.is_first or not usage.counts_six_hours(loss.minutes.value(), loss.scale.value()) {
       cells[6] == "-"
     } else {
       shows_figure(cells[6], loss.mass.value() * 1440, loss.minutes.value(), aquarium)
     }
+}
+
+// There's a line for just those nutrients that have 6 counted hours in all, in their order.
+spec fn are_averages(lines: [Text], nutrients: [Text], comparisons: [Comparison]) -> Bool {
+  columns = range_list(0, nutrients.size).filter(column => usage.has_average(comparisons, column))
+  lines.size == columns.size
+    and every i, column in columns { lines[i].starts_with("{nutrients[column]}: average use ") }
 }
 
 spec fn shows_figure(text: Str, mass: Int, divisor: Int, aquarium: Setup) -> Bool {

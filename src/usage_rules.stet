@@ -219,6 +219,14 @@ spec fn is_total(loss: Loss, losses: [Loss]) -> Bool {
     and loss.scale.value() == total.scale
 }
 
+// `minutes / scale` is at least 6 hours, with no rounding.
+pub spec fn counts_six_hours(minutes: Int, scale: Int) -> Bool { minutes >= 6 * 60 * scale }
+
+pub spec fn has_average(rows: [Comparison], column: Int) -> Bool {
+  total = total_of(later_losses(rows, column))
+  counts_six_hours(total.minutes, total.scale)
+}
+
 proof fn is_last_reading(events: [Event], at: Int, column: Int, found: Int?) {
   require 0 <= at <= events.size
   require if found is some(i) { 0 <= i < at and tank.reads(events[i].action, column) }
