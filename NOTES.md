@@ -21,6 +21,7 @@ None.
    shown.
 10. No report counts one fertilizer, or one water, twice at a timestamp.
 11. A line with a forbidden control code is reported with its number, and then no levels are shown.
+12. A use per day is shown just when it rests on at least 6 counted hours.
 
 ## Other rules
 - A dose, a change or a top-up of 0 is an impossible amount, as is one larger than the tank. A

@@ -111,8 +111,10 @@ the report ends with:
 - Per day is the steady daily loss, since that nutrient's previous reading, that explains Used. A
   water change hides part of what was lost before it, so it multiplies the days counted so far by
   the share of the water that stays: 4 days, a 50% change and 3 more days count as 5.
-- A nutrient that was read twice or more gets an average. That's its total Used over its total
-  counted days, leaving out its first reading.
+- Per day is `-` for a first reading, and if it would rest on less than 6 counted hours, unrounded.
+  Over so short a time, it would mostly be your kit's error.
+- A nutrient's average is its total Used over its total counted days, leaving out just its first
+  reading. It gets none if that total is under 6 hours.
 
 The first table never subtracts this use.
 
@@ -200,7 +202,9 @@ Proved about what the tank uses:
   doses and changes, arrives exactly at the reading. The counted days between two readings of a
   nutrient are always above 0.
 - Each row of the second table shows its reading's Estimate, Reading, Used and Per day to three
-  places, with a half going away from zero.
+  places, with a half going away from zero. Per day is `-` just for a first reading, or one with
+  under 6 counted hours. So it's never more than four times the size of Used, apart from rounding.
+- Just those nutrients that have 6 counted hours in all get a line for their average.
 
 Proved about the whole command:
 - The first table shows the replay of the two files that were given. It has a row for each event,
@@ -217,8 +221,8 @@ The proofs stop here, and the rest is only tested:
 - Which timestamp and which earlier line a double's message gives.
 - Printing the date and time in each row, including each of a repeating line's rows.
 - How each unit is spelled, the report's titles, and lining up its columns.
-- The words in a test's row, adding the second table to the report, the lines of averages, and that
-  no zero has a minus sign.
+- The words in a test's row, adding the second table and the averages to the report, the figure in
+  an average's line, and that no zero has a minus sign.
 
 The claims use Stet's own library to say what a written number, date or time means. They're about
 runs that finish, so they don't rule out a crash or running out of memory. A few overflows and

@@ -91,6 +91,7 @@ fn readings_table(aquarium: Setup, comparisons: [Comparison]) -> Text {
 fn reading_row(aquarium: Setup, comparison: Comparison) -> List<Text> {
   claim shows_comparison(result, aquarium, comparison)
 
+  per_day = if comparison.is_first { none } else { comparison.loss.per_day(aquarium.volume) }
   [
     timestamp_text(comparison.time),
     "{comparison.line_number}",
@@ -98,7 +99,7 @@ fn reading_row(aquarium: Setup, comparison: Comparison) -> List<Text> {
     level_text(comparison.estimate),
     level_text(comparison.reading.level),
     comparison.loss.used(aquarium.volume).text(),
-    if comparison.is_first { "-" } else { comparison.loss.per_day(aquarium.volume).text() },
+    if per_day is some(figure) { figure.text() } else { "-" },
   ]
 }
 
@@ -108,7 +109,8 @@ fn average_lines(aquarium: Setup, comparisons: [Comparison]) -> List<Text> {
   var lines = List<Text>()
   for column, nutrient in aquarium.nutrients {
     total = usage.total_loss(comparisons, column) else continue
-    lines.push("{nutrient}: average use {total.per_day(aquarium.volume).text()} mg/L per day")
+    average = total.per_day(aquarium.volume) else continue
+    lines.push("{nutrient}: average use {average.text()} mg/L per day")
   }
 
   lines
@@ -147,11 +149,12 @@ spec fn shows_comparison(cells: [Text], aquarium: Setup, comparison: Comparison)
     and is_shown_as(comparison.estimate, cells[3])
     and is_shown_as(comparison.reading.level, cells[4])
     and shows_figure(cells[5], loss.mass.value(), loss.scale.value(), aquarium)
-    and if comparison.is_first or not usage.counts_six_hours(loss.minutes.value(), loss.scale.value()) {
-      cells[6] == "-"
-    } else {
-      shows_figure(cells[6], loss.mass.value() * 1440, loss.minutes.value(), aquarium)
-    }
+    and if comparison.is_first
+        or not usage.counts_six_hours(loss.minutes.value(), loss.scale.value()) {
+          cells[6] == "-"
+        } else {
+          shows_figure(cells[6], loss.mass.value() * 1440, loss.minutes.value(), aquarium)
+        }
 }
 
 // There's a line for just those nutrients that have 6 counted hours in all, in their order.

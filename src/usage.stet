@@ -11,6 +11,9 @@ part usage_rules
 // A figure as it's shown, in mg/L or in mg/L per day. It's negative if the tank gained.
 pub type Figure = Decimal(3)
 
+// Over less time than this, a use per day would mostly be the test kit's error.
+const min_counted_minutes = 6 * 60
+
 pub data Comparison {
   time: Moment,
   line_number: Int,
@@ -158,12 +161,14 @@ pub fn Loss.used(self, volume: Liters) -> Figure {
   figure(@mass, @scale, volume)
 }
 
-// A test comes before any change with its timestamp, so at least the last minute counts in full.
-pub fn Loss.per_day(self, volume: Liters) -> Figure {
-  claim if @minutes.value() > 0 {
-    is_rounded(result, @mass.value() * 1440, @minutes.value(), volume)
+// Returns none if too little time was counted.
+pub fn Loss.per_day(self, volume: Liters) -> Figure? {
+  claim (result is not none) == counts_six_hours(@minutes.value(), @scale.value())
+  claim if result is some(rate) and @minutes.value() > 0 {
+    is_rounded(rate, @mass.value() * 1440, @minutes.value(), volume)
   }
 
+  if @minutes.compare(@scale.mul_int(min_counted_minutes)) < 0 { return none }
   figure(@mass.mul_int(24 * 60), @minutes, volume)
 }
 
@@ -203,6 +208,6 @@ fn figure(mass: Integer, divisor: Integer, volume: Liters) -> Figure {
   claim if divisor.value() > 0 { is_rounded(result, mass.value(), divisor.value(), volume) }
 
   thousandths = mass.div_rounded(divisor.mul_int(volume.units).mul_int(1_000_000), :half_up)
-    else panic("two readings of a nutrient are at least a counted minute apart")
-  Figure.units(thousandths.to_int() else panic("at most 1,000,000 mg/L is used in a minute"))
+    else panic("a scale is above 0, and so is a time that gives a use per day")
+  Figure.units(thousandths.to_int() else panic("at most 1,000,000 mg/L is used in 6 hours"))
 }

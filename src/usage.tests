@@ -17,7 +17,7 @@ fn comparisons_in(log: Str) -> List<Comparison> {
 }
 
 // Returns Used and Per day for the last reading.
-fn last_figures(log: Str) -> (Figure, Figure) {
+fn last_figures(log: Str) -> (Figure, Figure?) {
   comparisons = comparisons_in(log)
   loss = comparisons[comparisons.size - 1].loss
   (loss.used(120), loss.per_day(120))
@@ -52,12 +52,20 @@ test "4 days, a 50% change and 3 more days count as 5, whatever else is done" {
 }
 
 test "a complete change hides all that was lost before it" {
-  expect last_figures("""
+  log = """
     0000-01-01 00:00 test NO3 20 ppm
-    9999-12-31 23:58 change 100% RO
-    9999-12-31 23:59 test NO3 1000000 ppm
-    """)
-    == (-1_000_000, -1_440_000_000)
+    9999-12-31 17:59 change 100% RO
+
+    """
+  expect last_figures(log + "9999-12-31 18:00 test NO3 1000000 ppm") == (-1_000_000, none)
+  expect last_figures(log + "9999-12-31 23:59 test NO3 1000000 ppm") == (-1_000_000, -4_000_000)
+}
+
+// The 6 hours before the change count as 4, or as a fraction of a second less.
+test "a use per day needs 6 counted hours, unrounded" {
+  log = "2027-01-01 00:00 test NO3 15 ppm\n2027-01-01 08:00 test NO3 9 ppm\n"
+  expect last_figures(log + "2027-01-01 06:00 change 40 L RO") == (1, 4)
+  expect last_figures(log + "2027-01-01 06:00 change 40.000001 L RO") == (1, none)
 }
 
 test "a change with a reading's timestamp counts toward the next reading" {
@@ -103,4 +111,10 @@ test "an average is the total used over the total counted days, after the first 
   // That's (6 - 4/3 + 1) / (1 + 3 + 2).
   expect total_loss(comparisons, 0)?.per_day(120) == 0.944
   expect total_loss(comparisons, 1) is none
+}
+
+test "times that are each too short for a use per day can add up to an average" {
+  log = "2027-01-01 00:00 test K 9 ppm\n2027-01-01 03:00 test K 8 ppm\n"
+  expect total_loss(comparisons_in(log + "2027-01-01 05:59 test K 7 ppm"), 1)?.per_day(120) is none
+  expect total_loss(comparisons_in(log + "2027-01-01 06:00 test K 7 ppm"), 1)?.per_day(120) == 8
 }

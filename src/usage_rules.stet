@@ -234,6 +234,24 @@ proof fn is_last_reading(events: [Event], at: Int, column: Int, found: Int?) {
   claim found == previous_reading(events, at, column)
 }
 
+// A use per day that's shown never magnifies a kit's error more than four times, apart from
+// rounding. The conditions are what `Loss.used` and `Loss.per_day` claim of their figures.
+pub proof fn six_hours_limit_the_rate(rate: Figure, used: Figure, loss: Loss, volume: Liters) {
+  spec mass = loss.mass.value()
+  spec minutes = loss.minutes.value()
+  spec scale = loss.scale.value()
+
+  require scale > 0, counts_six_hours(minutes, scale)
+  require is_rounded(used, mass, scale, volume), is_rounded(rate, mass * 1440, minutes, volume)
+
+  claim rate.units.abs() <= 4 * used.units.abs() + 2
+
+  unit = volume.units * 1_000_000
+  prove 2 * mass.abs() < (2 * used.units.abs() + 1) * (scale * unit)
+  prove (2 * rate.units.abs() - 1) * (minutes * unit) <= 2 * 1440 * mass.abs()
+  prove minutes * unit >= 360 * (scale * unit) > 0
+}
+
 proof fn totals_join(losses: [Loss], middle: Int) {
   require 0 <= middle <= losses.size
 
@@ -320,7 +338,7 @@ pub proof fn steady_loss_arrives_at_reading(
   steady_loss_is_counted(history.events, from, at, row.reading.column, volume, origin, row.loss)
 }
 
-// Per day never divides by 0, even after a complete change.
+// Some time is counted between any two readings of a nutrient, even after a complete change.
 pub proof fn some_time_is_counted(
   history: History,
   logged: [Event],
