@@ -609,6 +609,17 @@ test "a form feed or an extra CR at either end of a line is reported" with scena
   expect_run("volume: 1 L\r\n{before}start: K 0 ppm{after}", "", refused(["tank:2: {problem}"]))
 }
 
+test "the byte-order mark of a second file that was joined on is reported" with scenarios {
+  end = each("\n", " # note")
+  problem = "the line has a byte-order mark in it, which may be where two files were joined"
+  number = if end == "\n" { 2 } else { 1 }
+  log = "\u{feff}2027-01-04 09:00 top-up{end}\u{feff}2027-01-05 09:00 dose 1.5 g KNO3\n"
+  expect_run(example_tank, log, refused(["log:{number}: {problem}"]))
+
+  tank = "\u{feff}volume: 1 L{end}\u{feff}start: K 0 ppm\n"
+  expect_run(tank, "", refused(["tank:{number}: {problem}"]))
+}
+
 test "a dose that makes a level impossible is reported" with scenarios {
   expect_run(
     example_tank,
