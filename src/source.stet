@@ -225,7 +225,9 @@ pub spec fn Line.words(self) -> Str? {
 
 // The whole file is plain text, including its comments.
 pub spec fn is_all_text(input: [u8]) -> Bool {
-  has_no_control_codes(input) and every line in written_lines(input) { is_plain_text(line) }
+  has_no_control_codes(input)
+    and has_no_mark_from(input, 1)
+    and every line in written_lines(input) { is_plain_text(line) }
 }
 
 // This lists what a file may have, byte by byte, so that no slip in splitting or trimming its lines
@@ -233,6 +235,13 @@ pub spec fn is_all_text(input: [u8]) -> Bool {
 spec fn has_no_control_codes(input: [u8]) -> Bool {
   every at, byte in input {
     byte is ' '..='~' | 0x80..=0xff | '\t' | '\n' or (byte == '\r' and input.get(at + 1) == '\n')
+  }
+}
+
+// No byte-order mark begins at `start`, or at any later byte.
+spec fn has_no_mark_from(input: [u8], start: Size) -> Bool {
+  every at in start..input.size - 2 {
+    not (input[at] == 0xef and input[at + 1] == 0xbb and input[at + 2] == 0xbf)
   }
 }
 

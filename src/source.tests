@@ -56,6 +56,21 @@ test "every control code but a tab and a line ending is reported, wherever it is
   }
 }
 
+test "a byte-order mark is reported by name anywhere but the very start, whatever comes with it" {
+  start = each("", "\u{feff}")
+  other_flaw = each<List<u8>>([], [0], [0x0c], [0xff])
+  index = each(0..sample.size)
+  for at in 0..=sample[index].size {
+    input = concat([start, sample_with(concat([byte_order_mark, other_flaw]), index, at, "\n")])
+    if start == "" and index == 0 and at == 0 {
+      expect rejected_lines(input).is_empty() == other_flaw.is_empty()
+    } else {
+      expect rejected_lines(input) == [index + 1]
+      expect numbered(input) fails e and e.problems[0].message.contains("byte-order mark")
+    }
+  }
+}
+
 test "a comment may have any text, but has to be UTF-8" {
   expect numbered("#\t25 °C\r\na # 硝酸 🐟\r\n") == ["2 a"]
   expect rejected_lines(concat(["a\n# 25 ", [0xb0], "C\n"])) == [2]
