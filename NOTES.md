@@ -20,7 +20,8 @@ None.
 9. A repeating line that's a mistake is reported just once, with its line, and then no levels are
    shown.
 10. No report counts one fertilizer, or one water, twice at a timestamp.
-11. A line with a forbidden control code is reported with its number, and then no levels are shown.
+11. A line with a forbidden control code or a stray byte-order mark is reported with its number, and
+    then no levels are shown.
 12. A use per day is shown just when it rests on at least 6 counted hours.
 
 ## Other rules
@@ -54,6 +55,8 @@ None.
 - Both files are UTF-8, and their lines end with LF or CR LF. Any other ASCII control code but a tab
   is forbidden, including DEL, a form feed and a CR that ends the file. All of that goes for blank
   lines and comments too, since damage that begins in one may have replaced the lines after it.
+- A byte-order mark anywhere but a file's very start is a mistake, even in a comment. The line's
+  message says `byte-order mark`, whatever else is wrong with it.
 - Every figure is shown to three places, with a half going away from zero, and never as `-0.000`.
 - Estimate is the level in the first table's row before the test, which was rounded up in the ninth
   place at each event. Used, Per day and the averages are worked out with no rounding at all.

@@ -136,6 +136,10 @@ the amounts. The message gives the first timestamp that's shared, and the first 
 For two real doses or changes, give one a later minute. Different fertilizers, different waters,
 top-ups, and a fertilizer and a water with one name may share a timestamp.
 
+In both files, a line is a mistake if it has an ASCII control code other than a tab or its own
+ending, or a byte-order mark that isn't at the file's very start. Either could hide a dose, even in
+a comment.
+
 The exit code is 1 for such a mistake, 2 for a wrong command line or a file that can't be opened,
 and 3 if the report couldn't be written. If its reader stops early, as `head` does, the command ends
 quietly with 141.
@@ -162,8 +166,9 @@ quietly with 141.
 Proved about reading the files:
 - Only blank lines and comments are skipped. Every other line is read once, under its own number.
 - A file is refused if any of it isn't UTF-8, or has an ASCII control code other than a tab and a
-  line's LF or CR LF, even in a comment. Damage that leaves readable lines can't be seen, as when a
-  file is cut short between two lines, or just before a comma in a list of nutrients.
+  line's LF or CR LF, or a byte-order mark anywhere but its very start. That goes for comments too.
+  Damage that leaves readable lines can't be seen, as when a file is cut short between two lines, or
+  just before a comma in a list of nutrients.
 - If the tank file is accepted, the volume, the starting levels and each fertilizer and water are
   what its lines say. Each amount goes to its own nutrient, and one that isn't listed is 0.
 - Each line of the log that doesn't repeat becomes one event, with that line's time and amount, and

@@ -30,7 +30,7 @@ pub fn lines(input: [u8]) -> List<Line> {
     if not bytes.is_empty() { found.push(Line { number: at + 1, bytes }) }
   }
 
-  proof plain_lines_have_no_control_codes(text)
+  proof plain_lines_make_plain_text(text)
   found
 }
 
@@ -51,6 +51,11 @@ fn without_comment(line: [u8]) -> [u8] {
 // Says why the line isn't plain text, or returns none if it is.
 fn flaw_in(line: [u8]) -> Text? {
   claim (result is none) == is_plain_text(line)
+
+  // This comes first, since nothing can be seen of it.
+  if line.contains(byte_order_mark) {
+    return "the line has a byte-order mark in it, which may be where two files were joined"
+  }
 
   if line.utf8() is none { return "the line isn't UTF-8 text" }
   if has_stray_break(line) { return "lines have to end with LF or CR LF" }
@@ -248,14 +253,17 @@ spec fn has_no_mark_from(input: [u8], start: Size) -> Bool {
 spec fn is_plain_text(line: [u8]) -> Bool {
   is_utf8(line)
     and not looks_like_two_lines(line)
+    and has_no_mark_from(line, 0)
     and every byte in line { byte is ' '..='~' | 0x80..=0xff | '\t' }
 }
 
-proof fn plain_lines_have_no_control_codes(text: [u8]) {
-  claim if every line in text.line_list() { is_plain_text(line) } { has_no_control_codes(text) }
+proof fn plain_lines_make_plain_text(text: [u8]) {
+  claim if every line in text.line_list() { is_plain_text(line) } {
+    has_no_control_codes(text) and has_no_mark_from(text, 0)
+  }
 
   end = text.find_or_end('\n')
-  if end < text.size { plain_lines_have_no_control_codes(text[end + 1..]) }
+  if end < text.size { plain_lines_make_plain_text(text[end + 1..]) }
 }
 
 spec fn problem_in<T: Exact>(line: Line, parse: fn(Int, Str) -> T fails Mistake) -> Problem? {
