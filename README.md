@@ -166,9 +166,10 @@ quietly with 141.
 Proved about reading the files:
 - Only blank lines and comments are skipped. Every other line is read once, under its own number.
 - A file is refused if any of it isn't UTF-8, or has an ASCII control code other than a tab and a
-  line's LF or CR LF, or a byte-order mark anywhere but its very start. That goes for comments too.
-  Damage that leaves readable lines can't be seen, as when a file is cut short between two lines, or
-  just before a comma in a list of nutrients.
+  line's LF or CR LF, or a byte-order mark anywhere but its very start. That goes for comments too,
+  and each such line is reported under its own number. Damage that leaves readable lines can't be
+  seen, as when a file is cut short between two lines, or just before a comma in a list of
+  nutrients.
 - If the tank file is accepted, the volume, the starting levels and each fertilizer and water are
   what its lines say. Each amount goes to its own nutrient, and one that isn't listed is 0.
 - Each line of the log that doesn't repeat becomes one event, with that line's time and amount, and
@@ -220,8 +221,9 @@ Proved about the whole command:
   `--help`, an exit code of 0 means that the whole report was printed.
 
 The proofs stop here, and the rest is only tested:
-- That a valid tank file is accepted, and which lines of a bad one are reported. The check for
-  repeats and unknown nutrients is proved, but only once the lines have been read.
+- That a valid tank file is accepted, and which lines of a bad one are reported, apart from those
+  that aren't plain text. The check for repeats and unknown nutrients is proved, but only once the
+  lines have been read.
 - The command line, the wording of the messages and printing them, and exit codes 2, 3 and 141.
 - Which timestamp and which earlier line a double's message gives.
 - Printing the date and time in each row, including each of a repeating line's rows.

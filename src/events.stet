@@ -26,6 +26,7 @@ pub fn read(input: [u8], aquarium: Setup) -> List<Event> {
 
   // Anything but text may be damage that has replaced a dose.
   claim if succeeds { source.is_all_text(input) }
+  claim if fails source.Rejected(e) { source.reports_flaws(input, e.problems) }
 
   // Exactly the lines that record no event, or repeat an earlier line, are reported.
   claim if fails source.Rejected(e) { are_problems_of(input, aquarium, e.problems) }

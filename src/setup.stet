@@ -34,11 +34,19 @@ type Declaration =
 pub fn read(input: [u8]) -> Setup {
   claim if succeeds { describes(input, result) and is_consistent(result) }
   claim if succeeds { source.is_all_text(input) }
+  claim if fails Rejected(e) { source.reports_flaws(input, e.problems) }
 
-  entries = source.parse_all(source.lines(input), (line_number, text) => Entry {
+  lines = source.lines(input)
+  entries = source.parse_all(lines, (line_number, text) => Entry {
     line_number,
     declaration: parse_declaration(text),
   })
+
+  prove every i, line in lines {
+    entries[i].line_number == line.number
+      and line.words() is some(text)
+      and declares(text, entries[i].declaration)
+  }
 
   assemble(entries)
 }

@@ -18,6 +18,9 @@ const delete: u8 = 0x7f
 pub fn lines(input: [u8]) -> List<Line> {
   claim are_lines_of(input, result)
   claim if every line in result { is_plain_text(line.bytes) } { is_all_text(input) }
+  claim every i, written in written_lines(input) {
+    is_plain_text(written) or any line in result { line.number == i + 1 and line.words() is none }
+  }
 
   text = input.strip_prefix(byte_order_mark) else input
   var found = List<Line>()
@@ -233,6 +236,13 @@ pub spec fn is_all_text(input: [u8]) -> Bool {
   has_no_control_codes(input)
     and has_no_mark_from(input, 1)
     and every line in written_lines(input) { is_plain_text(line) }
+}
+
+// Each line that isn't plain text has a problem with its number.
+pub spec fn reports_flaws(input: [u8], problems: [Problem]) -> Bool {
+  every i, line in written_lines(input) {
+    is_plain_text(line) or any problem in problems { problem.line_number == i + 1 }
+  }
 }
 
 // This lists what a file may have, byte by byte, so that no slip in splitting or trimming its lines
