@@ -55,7 +55,10 @@ fn without_comment(line: [u8]) -> [u8] {
 fn flaw_in(line: [u8]) -> Text? {
   claim (result is none) == is_plain_text(line)
 
-  // This comes first, since nothing can be seen of it.
+  // Most lines are printable ASCII, and needn't be searched for each flaw.
+  if line.all(byte => byte is ' '..='~') { return none }
+
+  // The mark can't be seen, so it's named whatever else is wrong with the line.
   if line.contains(byte_order_mark) {
     return "the line has a byte-order mark in it, which may be where two files were joined"
   }
