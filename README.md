@@ -160,6 +160,10 @@ quietly with 141.
 - A comment that holds an event gets no warning. If the log ends in a comment with no line ending,
   an event that's added by `>>` becomes part of it.
 - A trace dose can show as 0.000, though it's counted toward later rows.
+- A use per day needs 6 counted hours, so tests that are close together, or soon after a complete
+  change, show none.
+- Rounding can leave Used 0.001 from the shown Estimate minus Reading.
+- `Flourish # 2` is read as `Flourish`, since a `#` that stands alone begins a comment.
 
 ## What's proved, and what's tested
 
