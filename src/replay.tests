@@ -1,3 +1,5 @@
+import ./events
+import ./setup
 import ./tank { Reading, Share }
 
 // In 100 L, this adds 10 mg/L.
@@ -71,4 +73,21 @@ test "a dose is refused for the level that it reaches, and not for its size" {
   expect history_of([(0, huge), (1, huge), (2, half_change), (3, huge)]) fails LevelTooHigh {
     dose: Event { line_number: 2, .. },
   }
+}
+
+test "a timestamp is shown as it's written" {
+  expect timestamp_text(Moment.epoch() + 9h + 5m) == "1970-01-01 09:05"
+  expect timestamp_text(Moment.epoch() - 1m) == "1969-12-31 23:59"
+}
+
+type Year = Int where 0 <= it <= 9999
+type Hour = Int where 0 <= it <= 23
+type Minute = Int where 0 <= it <= 59
+
+test "every timestamp is shown as it's written" (year: Year, hour: Hour, minute: Minute) {
+  date = "{year.zero_pad(4)}-{each("01-01", "02-28", "12-31")}"
+  clock = "{hour.zero_pad(2)}:{minute.zero_pad(2)}"
+  aquarium = setup.read("volume: 1 L\nstart: K 0 ppm")
+  logged = events.read("{date} {clock} top-up", aquarium)
+  expect timestamp_text(logged[0].time) == "{date} {clock}"
 }
