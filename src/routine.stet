@@ -30,7 +30,6 @@ pub fn Entry.timestamps(self) -> List<Moment> {
     if is_due(self, when) { times.has(when) }
   } by {
     n = count_before(self, when)
-    counts_due_times(self, n, Event { ..@event, time: when })
     prove times[n] == when
   }
 

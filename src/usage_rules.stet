@@ -245,11 +245,6 @@ pub proof fn six_hours_limit_the_rate(rate: Figure, used: Figure, loss: Loss, vo
   require is_rounded(used, mass, scale, volume), is_rounded(rate, mass * 1440, minutes, volume)
 
   claim rate.units.abs() <= 4 * used.units.abs() + 2
-
-  unit = volume.units * 1_000_000
-  prove 2 * mass.abs() < (2 * used.units.abs() + 1) * (scale * unit)
-  prove (2 * rate.units.abs() - 1) * (minutes * unit) <= 2 * 1440 * mass.abs()
-  prove minutes * unit >= 360 * (scale * unit) > 0
 }
 
 proof fn totals_join(losses: [Loss], middle: Int) {
@@ -357,9 +352,10 @@ pub proof fn some_time_is_counted(
 
   events = history.events
 
-  // At one timestamp, the later reading would have been refused as a repeat.
   prove tank.is_about(events[from].action, :nutrient(column))
     and tank.is_about(events[at].action, :nutrient(column))
+
+  // At one timestamp, the later reading would have been refused as a repeat.
   prove events[from].time < events[at].time
   last_minute_counts(events, from, at, at)
 }
