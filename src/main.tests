@@ -43,7 +43,47 @@ test "an empty log shows the starting levels" with scenarios {
                 start  10.000  5.000  0.000
 
     """
-  expect_run(example_tank, "", CommandResult { stdout })
+  expect_run(example_tank, each("", "# Nothing yet\n\n"), CommandResult { stdout })
+}
+
+test "line endings, spacing, a unit's case and the tank file's order are free" with scenarios {
+  tank = "\u{feff}water well: K 20 PPM\r\n"
+    + "fertilizer Mix #2: K 50 mg/ml\r\n"
+    + "fertilizer Mix: K 25 mg/mL\r\n"
+    + "start: K 4 ppm\r\n"
+    + "volume: 62.50 l\r\n"
+  log = "\u{feff}2027-02-01\t08:00  dose 5ml Mix #2\r\n"
+    + "2027-02-02 08:00 dose 5 mL Mix # 2\r\n"
+    + "2027-02-03 08:00 change 12.5 L well\r\n"
+    + "2027-02-04 08:00 change 62.5 L well"
+  stdout = """
+    Estimated mg/L at full volume (62.5 L), ignoring what plants absorb
+
+    Time              Line  Event                    K
+                            start                4.000
+    2027-02-01 08:00     1  dose 5ml Mix #2      8.000
+    2027-02-02 08:00     2  dose 5 mL Mix       10.000
+    2027-02-03 08:00     3  change 12.5 L well  12.000
+    2027-02-04 08:00     4  change 62.5 L well  20.000
+
+    """
+  expect_run(tank, log, CommandResult { stdout })
+}
+
+test "a trace dose that shows as 0.000 still counts toward later rows" with scenarios {
+  log = "2027-03-01 09:00 every 1 day until 2027-03-04 dose 0.04 mL Trace Mix\n"
+  stdout = """
+    Estimated mg/L at full volume (120 L), ignoring what plants absorb
+
+    Time              Line  Event                      NO3      K     Fe
+                            start                   10.000  5.000  0.000
+    2027-03-01 09:00     1  dose 0.04 mL Trace Mix  10.000  5.000  0.000
+    2027-03-02 09:00     1  dose 0.04 mL Trace Mix  10.000  5.000  0.001
+    2027-03-03 09:00     1  dose 0.04 mL Trace Mix  10.000  5.000  0.001
+    2027-03-04 09:00     1  dose 0.04 mL Trace Mix  10.000  5.000  0.002
+
+    """
+  expect_run(example_tank, log, CommandResult { stdout })
 }
 
 const two_nutrients = """
@@ -474,6 +514,18 @@ test "two routines that overlap are refused" with scenarios {
   ]))
 }
 
+test "a line that's a double still counts against the lines after it" with scenarios {
+  log = """
+    2027-01-04 09:00 dose 1 g KNO3
+    2027-01-04 09:00 every 7 days until 2027-01-18 dose 1 g KNO3
+    2027-01-18 09:00 dose 1 g KNO3
+    """
+  expect_run(example_tank, log, refused([
+    `log:2: fertilizer "KNO3" was already dosed at 2027-01-04 09:00, on line 1`,
+    `log:3: fertilizer "KNO3" was already dosed at 2027-01-18 09:00, on line 2`,
+  ]))
+}
+
 test "a second change with one water at one timestamp is refused" with scenarios {
   log = """
     2027-01-10 10:00 change 50% tap
@@ -557,6 +609,13 @@ test "every bad line of the log is reported, and no levels are shown" with scena
   ]))
 }
 
+test "a mistake's line number counts the blank lines before it" with scenarios {
+  log = "2027-01-04 09:00 dose 1.5 g KNO3\n\n2027-01-05 09:00 dose 1.5 g KN03\n"
+  expect_run(example_tank, log, refused([
+    `log:3: unknown fertilizer "KN03" (the tank file has KNO3, Trace Mix)`,
+  ]))
+}
+
 test "a test that's a mistake is reported, and no levels are shown" with scenarios {
   log = "2027-06-01 08:00 dose 1 g KNO3\n2027-06-02 08:00 test NO3 12 mg/L, PO4 1 mg/L\n"
   expect_run(example_tank, log, refused([
@@ -628,6 +687,14 @@ test "a dose that makes a level impossible is reported" with scenarios {
   )
 }
 
+test "the dose that's reported is the first in time to pass the limit" with scenarios {
+  expect_run(
+    example_tank,
+    [6, 5, 7].map(day => "2027-01-0{day} 09:00 dose 100000 g KNO3\n").join(""),
+    refused(["log:1: impossible amount: this dose would take a level above 1000000 mg/L"]),
+  )
+}
+
 test "a mistake in the tank file is reported under that file's name" with scenarios {
   expect_run("", example_log, refused([`tank: needs a line like "volume: 120 L"`]))
   expect_run("volume: -1 L", example_log, refused([
@@ -639,6 +706,9 @@ test "the log isn't checked until the tank file is right" with scenarios {
   expect_run("volume: 1 L\nstart: K 1 ppm\nwater a: N 1 ppm\nvolume: 2 L", "nonsense", refused([
     `tank:3: unknown nutrient "N" (the start line has K)`,
     "tank:4: the volume is given twice",
+  ]))
+  expect_run(concat([example_tank, "water tap: NO3 8 mg/L\n"]), "nonsense\n", refused([
+    `tank:9: water "tap" is given twice`,
   ]))
 }
 
