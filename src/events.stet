@@ -9,13 +9,13 @@ import ./tank { Action, Amount, Liters, Reading, Share, Subject }
 
 part events_rules
 
-// Returns the events in the order of their lines, and a repeating line's in time order.
+// Returns the events in the order of their lines, and a routine's in time order.
 pub fn read(input: [u8], aquarium: Setup) -> List<Event> {
   claim if succeeds {
     are_events_of(input, aquarium, result) and replay.is_as_written(result)
   }
 
-  claim if succeeds { replay.has_no_repeats(result) }
+  claim if succeeds { replay.has_no_double_lines(result) }
   claim if succeeds {
     every event in result { replay.is_on_the_minute(event.time) }
   }
@@ -28,7 +28,7 @@ pub fn read(input: [u8], aquarium: Setup) -> List<Event> {
   claim if succeeds { source.is_all_text(input) }
   claim if fails source.Rejected(e) { source.reports_flaws(input, e.problems) }
 
-  // Exactly the lines that record no event, or repeat an earlier line, are reported.
+  // Exactly the lines that record no event, or double an earlier line, are reported.
   claim if fails source.Rejected(e) { are_problems_of(input, aquarium, e.problems) }
 
   // No line is reported twice, however often it would happen.
@@ -38,7 +38,7 @@ pub fn read(input: [u8], aquarium: Setup) -> List<Event> {
   var outcomes = source.parse_each(lines, (number, text) => parse_entry(number, text, aquarium))
   spec parsed = outcomes
   prove every i, line in lines { is_outcome_of(line, aquarium, parsed[i]) }
-  refuse_repeats(edit outcomes, aquarium.nutrients)
+  refuse_doubles(edit outcomes, aquarium.nutrients)
   prove every at, line in lines {
     match outcomes[at] {
       :parsed(_) => is_accepted(lines, at, aquarium) and identical(outcomes[at], parsed[at])
@@ -47,12 +47,12 @@ pub fn read(input: [u8], aquarium: Setup) -> List<Event> {
     }
   } by {
     prove every earlier in 0..at {
-      repeats(line, lines[earlier], aquarium)
+      is_double_of(line, lines[earlier], aquarium)
         == (parsed[at] is :parsed(entry)
           and parsed[earlier] is :parsed(other)
-          and routines.clash(entry, other))
+          and routines.are_doubles(entry, other))
     } by {
-      repeats_if_entries_clash(line, lines[earlier], aquarium, parsed[at], parsed[earlier])
+      lines_double_as_entries_do(line, lines[earlier], aquarium, parsed[at], parsed[earlier])
     }
   }
 
@@ -65,14 +65,14 @@ pub fn read(input: [u8], aquarium: Setup) -> List<Event> {
 
   spec accepted = entries
   events = routines.expand(entries)
-  proof routines.nothing_repeats(accepted, events)
+  proof routines.expanding_adds_no_doubles(accepted, events)
   proof routines.times_stay_on_the_minute(accepted, events)
   events
 }
 
-// Refuses each line that reads a nutrient, doses a fertilizer or changes with a water at a
+// A double is a line that reads a nutrient, doses a fertilizer or changes with a water at a
 // timestamp when an earlier line does too.
-fn refuse_repeats(edit outcomes: [Outcome<Entry>], nutrients: [Text]) {
+fn refuse_doubles(edit outcomes: [Outcome<Entry>], nutrients: [Text]) {
   proved require every outcome in outcomes {
     if outcome is :parsed(entry) { entry.ends_in_calendar() }
   }
@@ -96,9 +96,9 @@ fn refuse_repeats(edit outcomes: [Outcome<Entry>], nutrients: [Text]) {
     line_number = entry.event.line_number
     subjects = entry.event.action.subjects()
     timestamps = entry.timestamps()
-    repeat = first_repeat(first_lines, subjects, timestamps)
+    double = first_double(first_lines, subjects, timestamps)
     note_line(edit first_lines, line_number, subjects, timestamps)
-    if repeat is some(found) {
+    if double is some(found) {
       outcome = :refused(Problem { line_number, message: found.message(nutrients) })
     }
   }
@@ -107,9 +107,9 @@ fn refuse_repeats(edit outcomes: [Outcome<Entry>], nutrients: [Text]) {
 // The first line that has each subject at each timestamp.
 type FirstLines = Map<Subject, Map<Moment, Int>>
 
-data Repeat { subject: Subject, when: Moment, first_line: Int }
+data Double { subject: Subject, when: Moment, first_line: Int }
 
-fn first_repeat(first_lines: FirstLines, subjects: [Subject], timestamps: [Moment]) -> Repeat? {
+fn first_double(first_lines: FirstLines, subjects: [Subject], timestamps: [Moment]) -> Double? {
   claim (result is not none) == any subject in subjects {
     any when in timestamps { is_noted(first_lines, subject, when) }
   }
@@ -117,7 +117,7 @@ fn first_repeat(first_lines: FirstLines, subjects: [Subject], timestamps: [Momen
   for subject in subjects {
     lines = first_lines.get(subject) else continue
     for when in timestamps {
-      if lines.get(when) is some(first_line) { return Repeat { subject, when, first_line } }
+      if lines.get(when) is some(first_line) { return Double { subject, when, first_line } }
     }
   }
 
@@ -147,7 +147,7 @@ fn note_line(
   }
 }
 
-fn Repeat.message(self, nutrients: [Text]) -> Text {
+fn Double.message(self, nutrients: [Text]) -> Text {
   timestamp = replay.timestamp_text(@when)
   done = match @subject {
     :nutrient(column) => "{nutrients[column]} was already read at this time"

@@ -125,7 +125,7 @@ test "two tests at one timestamp may read different nutrients" {
   expect problems_in("2027-01-04 09:00 test K 1 ppm\n2027-01-04 09:00 test NO3 1 ppm") == ""
 }
 
-test "a repeated reading is reported along with the other mistakes, in their order" {
+test "a double reading is reported along with the other mistakes, in their order" {
   expect problems_in("""
     2027-01-04 09:00 test K 1 ppm, NO3 -1 ppm
     2027-01-04 09:00 test K 1 ppm
@@ -182,7 +182,7 @@ test "a tank file with no fertilizers says so" {
   expect read("2027-01-04 09:00 dose 1 g KNO3", bare) fails rejected and rejected == expected
 }
 
-test "a repeating line has its own number, words and action each time" {
+test "a routine has its own number, words and action each time" {
   words = each("dose 1.5 g KNO3", "change 25% tap", "top-up 2 L", "top-up")
   how_often = each("7 days", "7 day", "007  days")
   once = events_in("\n2027-01-04 09:00 {words}")[0]
@@ -233,7 +233,7 @@ test "a line may happen 1,000 times, and no more" {
     == "1: this would happen 1,001 times, and the limit is 1,000: is a year mistyped?"
 }
 
-test "only a dose, a change or a top-up can repeat" {
+test "only a dose, a change or a top-up can be a routine" {
   expect problem_with("every 7 days until 2027-01-04 test K 1 ppm")
     == "1: a test can't repeat, since each reading has to be measured"
   for words in ["", "09:00 top-up", "every 2 days until 2027-02-01 top-up"] {
@@ -242,7 +242,7 @@ test "only a dose, a change or a top-up can repeat" {
   }
 }
 
-test "a repeating line is reported just once, however much is wrong with it" {
+test "a routine is reported just once, however much is wrong with it" {
   expect problems_in("""
     2027-01-04 09:00 every 1 day until 2027-03-01 change 5% rain
     2027-01-04 09:00 every 1 day until 2027-03-01 dose 0 g KNO3
@@ -278,7 +278,7 @@ table Chore  | verb: Str | unit_and_name: Str | can_double: Bool {
 
 type Small = Int where 0 <= it <= 9
 
-// A line in January 2027. An amount of 0 can't be read, and with 0 days apart it doesn't repeat.
+// A line in January 2027. An amount of 0 can't be read, and with 0 days apart it's no routine.
 data Plan {
   chore: Chore,
   amount: Small,

@@ -35,25 +35,25 @@ pub spec fn are_problems_of(input: [u8], aquarium: Setup, problems: [source.Prob
 spec fn is_accepted(lines: [source.Line], at: Int, aquarium: Setup) -> Bool {
   0 <= at < lines.size
     and is_valid(lines[at], aquarium)
-    and every earlier in 0..at { not repeats(lines[at], lines[earlier], aquarium) }
+    and every earlier in 0..at { not is_double_of(lines[at], lines[earlier], aquarium) }
 }
 
 // Each line is valid by itself, and both have some nutrient, fertilizer or water at one timestamp.
-spec fn repeats(line: source.Line, earlier: source.Line, aquarium: Setup) -> Bool {
+spec fn is_double_of(line: source.Line, earlier: source.Line, aquarium: Setup) -> Bool {
   line.words() is some(text) and earlier.words() is some(earlier_text) and any entry: Entry {
     any other: Entry {
       records(text, aquarium, entry)
         and records(earlier_text, aquarium, other)
-        and routines.clash(entry, other)
+        and routines.are_doubles(entry, other)
     }
   }
 }
 
-// `checked` is the outcome at `at`, or a refusal of its line if it clashes with an earlier one.
+// `checked` is the outcome at `at`, or a refusal of its line if it doubles an earlier one.
 spec fn is_checked(outcomes: [Outcome<Entry>], at: Int, checked: Outcome<Entry>) -> Bool {
   0 <= at < outcomes.size
     and if outcomes[at] is :parsed(entry) and any earlier in 0..at {
-      outcomes[earlier] is :parsed(other) and routines.clash(entry, other)
+      outcomes[earlier] is :parsed(other) and routines.are_doubles(entry, other)
     } {
       checked is :refused(problem) and problem.line_number == entry.event.line_number
     } else {
@@ -107,7 +107,7 @@ proof fn records_agree(text: Str, aquarium: Setup, a: Entry, b: Entry) {
   }
 }
 
-proof fn repeats_if_entries_clash(
+proof fn lines_double_as_entries_do(
   line: source.Line,
   earlier: source.Line,
   aquarium: Setup,
@@ -115,10 +115,10 @@ proof fn repeats_if_entries_clash(
   earlier_outcome: Outcome<Entry>,
 ) {
   require is_outcome_of(line, aquarium, outcome), is_outcome_of(earlier, aquarium, earlier_outcome)
-  claim repeats(line, earlier, aquarium)
+  claim is_double_of(line, earlier, aquarium)
     == (outcome is :parsed(entry)
       and earlier_outcome is :parsed(other)
-      and routines.clash(entry, other))
+      and routines.are_doubles(entry, other))
 }
 
 spec fn is_valid(line: source.Line, aquarium: Setup) -> Bool {

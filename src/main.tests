@@ -326,7 +326,7 @@ const two_fertilizers = """
   water RO: pure
   """
 
-test "a repeating line has a row for each time" with scenarios {
+test "a routine has a row for each time" with scenarios {
   log = """
     2027-01-04 09:00 every 7 days until 2027-01-25 dose 2 mL Mix
     """
@@ -384,7 +384,7 @@ test "a routine counts a leap day, and may happen just once" with scenarios {
   expect_run(two_fertilizers, log, CommandResult { stdout })
 }
 
-test "a repeating dose takes its turn among the doses by its line's place" with scenarios {
+test "a routine's dose takes its turn among the doses by its line's place" with scenarios {
   log = """
     2027-01-06 09:00 dose 1 mL Mix
     2027-01-04 09:00 every 2 days until 2027-01-08 dose 2 mL Potash Plus
@@ -450,7 +450,7 @@ test "every time counts toward the readings' figures" with scenarios {
   expect_run(two_fertilizers, log, CommandResult { stdout })
 }
 
-test "a repeating dose still follows a test and a change with its timestamp" with scenarios {
+test "a routine's dose still follows a test and a change with its timestamp" with scenarios {
   log = """
     2027-01-04 09:00 every 7 days until 2027-01-11 dose 2 mL Mix
     2027-01-04 09:00 every 7 days until 2027-01-11 change 50% RO
@@ -476,7 +476,7 @@ test "a repeating dose still follows a test and a change with its timestamp" wit
   expect_run(two_fertilizers, log, CommandResult { stdout })
 }
 
-test "a repeating line that's a mistake is reported once, and no levels are shown" with scenarios {
+test "a routine that's a mistake is reported once, and no levels are shown" with scenarios {
   backward = """
     2027-01-04 09:00 every 7 days until 2027-01-04 dose 2 mL Mix
     2027-01-05 09:00 every 7 days until 2027-01-04 dose 2 mL Mix
@@ -569,7 +569,7 @@ test "anything but one fertilizer or one water may share a timestamp" with scena
   expect_run(tank, log, CommandResult { stdout })
 }
 
-test "each repeated time goes where it would if it were typed out" with scenarios {
+test "each of a routine's times goes where it would if it were typed out" with scenarios {
   log = """
     2027-01-04 09:00 every 7 days until 2027-01-11 dose 1.5 g KNO3
     2027-01-11 09:00 dose 10 mL Trace Mix
@@ -625,12 +625,12 @@ test "a test that's a mistake is reported, and no levels are shown" with scenari
     "log:1: impossible amount -1 mg/L: a level is from 0 to 1000000 mg/L",
   ]))
 
-  repeated = """
+  doubled = """
     2027-06-01 08:00 test NO3 12 mg/L
     2027-06-02 08:00 dose 1 g KNO3
     2027-06-01 08:00 test K 4 mg/L, NO3 12 mg/L
     """
-  expect_run(example_tank, repeated, refused([
+  expect_run(example_tank, doubled, refused([
     "log:3: NO3 was already read at this time, on line 1",
   ]))
 }
@@ -718,7 +718,7 @@ test "the help shows how to log a test" with scenarios {
   })
 }
 
-test "the help shows how to repeat a line" with scenarios {
+test "the help shows how to log a routine" with scenarios {
   scenarios.run(main, autostart: false, () => {
     expect run_command("--help").stdout.contains("09:00 every 7 days until 2027-03-29 dose")
   })

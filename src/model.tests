@@ -129,9 +129,9 @@ type Step =
   | test(Contents)
 
 // The last day is counted from the line's own date.
-data Habit { days_apart: Days, last_day: Days } where days_apart > 0
+data Routine { days_apart: Days, last_day: Days } where days_apart > 0
 
-data Entry { when: When, step: Step, habit: Habit? = none }
+data Entry { when: When, step: Step, routine: Routine? = none }
 
 // The minutes at which each fertilizer has been dosed, and each water used.
 type Supplied = Set<(Text, Int)>
@@ -151,7 +151,7 @@ fn is_double(entry: Entry, tank: Tank, edit supplied: Supplied) -> Bool {
 }
 
 // Leaves out doubles, the readings that would be mistakes, any test that then has none, and a
-// test's habit.
+// test's routine.
 fn without_mistakes(entries: [Entry], tank: Tank) -> List<Entry> {
   var kept = List<Entry>(), seen = Set<(When, Nutrient)>(), supplied = Supplied()
   for entry in entries {
@@ -197,9 +197,11 @@ fn Entry.words(self, tank: Tank) -> Text {
 }
 
 fn Entry.line(self, tank: Tank) -> Text {
-  routine =
-    @habit.map(habit => " every {habit.days_apart} days until {@when.date_after(habit.last_day)}")
-  "{@when.text_after(0)}{routine else ""} {@words(tank)}"
+  how_often = @routine.map(routine => {
+    " every {routine.days_apart} days until {@when.date_after(routine.last_day)}"
+  })
+
+  "{@when.text_after(0)}{how_often else ""} {@words(tank)}"
 }
 
 // Returns the entry's event, as the first table shows it.
@@ -255,9 +257,9 @@ data Turn { index: Int, minute: Int, timestamp: Text }
 fn turns_of(entries: [Entry]) -> List<Turn> {
   var turns = List<Turn>()
   for index, entry in entries {
-    habit = entry.habit else Habit { days_apart: 1, last_day: 0 }
-    for day in 0..=habit.last_day {
-      if day % habit.days_apart != 0 { continue }
+    routine = entry.routine else Routine { days_apart: 1, last_day: 0 }
+    for day in 0..=routine.last_day {
+      if day % routine.days_apart != 0 { continue }
       minute = entry.when.minute + day * 1440
       turns.push(Turn { index, minute, timestamp: entry.when.text_after(day) })
     }
@@ -433,14 +435,14 @@ fn Slip.line(self, tank: Tank) -> Text {
   }
 }
 
-// The test has a habit, or it lists no tracked nutrient, or one that's in `seen` for its timestamp.
+// The test is a routine, or lists no tracked nutrient, or one that's in `seen` for its timestamp.
 fn is_bad_test(entry: Entry, tank: Tank, edit seen: Set<(When, Nutrient)>) -> Bool {
   :test(contents) = entry.step else return false
-  if entry.habit is not none { return true }
+  if entry.routine is not none { return true }
   listed = contents.keys().filter(nutrient => tank.start.has(nutrient))
-  is_repeat = listed.any(nutrient => seen.has((entry.when, nutrient)))
+  is_read_twice = listed.any(nutrient => seen.has((entry.when, nutrient)))
   for nutrient in listed { seen.add((entry.when, nutrient)) }
-  listed.is_empty() or is_repeat
+  listed.is_empty() or is_read_twice
 }
 
 type AnyLine = good(Entry) | bad(Slip) | blank | comment

@@ -145,7 +145,7 @@ pub spec fn has_no_doubles(events: [Event]) -> Bool {
 }
 
 // No two lines have the same nutrient, fertilizer or water at one timestamp.
-pub spec fn has_no_repeats(events: [Event]) -> Bool {
+pub spec fn has_no_double_lines(events: [Event]) -> Bool {
   every a in events {
     every b in events {
       if a.time == b.time and tank.have_same_subject(a.action, b.action) {
@@ -186,7 +186,7 @@ spec fn stops_at(dose: Event, events: [Event], start: [Level], volume: Liters) -
 
 // If no two lines have the same subject at a timestamp, their history has no doubles.
 pub proof fn nothing_is_doubled(history: History, events: [Event], start: [Level], volume: Liters) {
-  require is_history_of(history, events, start, volume), has_no_repeats(events)
+  require is_history_of(history, events, start, volume), has_no_double_lines(events)
   claim has_no_doubles(history.events)
 
   prove every event in history.events {

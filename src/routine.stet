@@ -1,4 +1,5 @@
-// Turns each line of the log into an event for every time that it happens.
+// Turns each line of the log into an event for every time that it happens. A line that happens
+// every few days is a routine.
 import time
 import ./replay { Event }
 import ./tank

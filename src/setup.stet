@@ -54,9 +54,9 @@ pub fn read(input: [u8]) -> Setup {
 fn assemble(entries: [Entry]) -> Setup {
   claim if succeeds { is_made_of(result, entries) }
   claim succeeds
-    == (has_basics(entries) and every at in 0..entries.size { not clashes(entries, at) })
+    == (has_basics(entries) and every at in 0..entries.size { not is_misfit(entries, at) })
   claim if fails Rejected(e) and has_basics(entries) {
-    are_clashes(e.problems, entries, entries.size)
+    reports_misfits(e.problems, entries, entries.size)
   }
 
   var setup = bare_tank(entries), problems = List<Problem>(), titles = Set<Text>()
@@ -71,8 +71,8 @@ fn assemble(entries: [Entry]) -> Setup {
       titles.has(title) == any done in entries[..at] { done.declaration.title() == title }
     }
 
-    invariant are_clashes(problems, entries, at)
-    invariant problems.is_empty() == every i in 0..at { not clashes(entries, i) }
+    invariant reports_misfits(problems, entries, at)
+    invariant problems.is_empty() == every i in 0..at { not is_misfit(entries, i) }
     invariant if problems.is_empty() {
       every done in entries[..at] {
         titles.has(done.declaration.title()) and has(setup, done.declaration)

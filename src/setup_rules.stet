@@ -98,8 +98,9 @@ spec fn has_basics(entries: [Entry]) -> Bool {
     and any entry in entries { entry.declaration is :start(_) }
 }
 
-// The entry repeats an earlier one, or lists a nutrient that the start line doesn't.
-spec fn clashes(entries: [Entry], at: Int) -> Bool {
+// The entry doesn't fit with the others. It gives something that an earlier one gave, or lists a
+// nutrient that the start line doesn't.
+spec fn is_misfit(entries: [Entry], at: Int) -> Bool {
   0 <= at < entries.size
     and (any earlier in 0..at {
       have_same_subject(entries[earlier].declaration, entries[at].declaration)
@@ -109,17 +110,17 @@ spec fn clashes(entries: [Entry], at: Int) -> Bool {
         and not is_tracked(entries[at].declaration, levels.keys()))
 }
 
-// Of the first `count` entries, just those that clash are reported, each under its own number.
-spec fn are_clashes(problems: [Problem], entries: [Entry], count: Int) -> Bool {
+// Of the first `count` entries, just the misfits are reported, each under its own number.
+spec fn reports_misfits(problems: [Problem], entries: [Entry], count: Int) -> Bool {
   count <= entries.size
     and every at in 0..count {
-      if clashes(entries, at) {
+      if is_misfit(entries, at) {
         any problem in problems { problem.line_number == entries[at].line_number }
       }
     }
     and every problem in problems {
       any at in 0..count {
-        clashes(entries, at) and problem.line_number == entries[at].line_number
+        is_misfit(entries, at) and problem.line_number == entries[at].line_number
       }
     }
 }

@@ -343,7 +343,7 @@ pub proof fn some_time_is_counted(
   start: [Level],
   volume: Liters,
 ) {
-  require replay.is_history_of(history, logged, start, volume), replay.has_no_repeats(logged)
+  require replay.is_history_of(history, logged, start, volume), replay.has_no_double_lines(logged)
   require every event in logged { replay.is_on_the_minute(event.time) }
   require 0 <= from < at < history.events.size
   require tank.reads(history.events[from].action, column),
@@ -355,7 +355,7 @@ pub proof fn some_time_is_counted(
   prove tank.is_about(events[from].action, :nutrient(column))
     and tank.is_about(events[at].action, :nutrient(column))
 
-  // At one timestamp, the later reading would have been refused as a repeat.
+  // At one timestamp, the later reading would have been refused as a double.
   prove events[from].time < events[at].time
   last_minute_counts(events, from, at, at)
 }
