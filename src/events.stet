@@ -1,11 +1,12 @@
 // Reads the log, and checks each of its events against the tank file.
 import time
+import ./doubles
 import ./quantity { Quantity }
 import ./replay { Event }
 import ./routine as routines { DaysApart, Entry, Routine, max_times }
 import ./setup { Setup }
 import ./source { Mistake, Outcome, Problem }
-import ./tank { Action, Amount, Liters, Reading, Share, Subject }
+import ./tank { Action, Amount, Liters, Reading, Share }
 
 part events_rules
 
@@ -38,7 +39,7 @@ pub fn read(input: [u8], aquarium: Setup) -> List<Event> {
   var outcomes = source.parse_each(lines, (number, text) => parse_entry(number, text, aquarium))
   spec parsed = outcomes
   prove every i, line in lines { is_outcome_of(line, aquarium, parsed[i]) }
-  refuse_doubles(edit outcomes, aquarium.nutrients)
+  doubles.refuse(edit outcomes, aquarium.nutrients)
   prove every at, line in lines {
     match outcomes[at] {
       :parsed(_) => is_accepted(lines, at, aquarium) and identical(outcomes[at], parsed[at])
@@ -50,7 +51,7 @@ pub fn read(input: [u8], aquarium: Setup) -> List<Event> {
       is_double_of(line, lines[earlier], aquarium)
         == (parsed[at] is :parsed(entry)
           and parsed[earlier] is :parsed(other)
-          and routines.are_doubles(entry, other))
+          and doubles.are_doubles(entry, other))
     } by {
       lines_double_as_entries_do(line, lines[earlier], aquarium, parsed[at], parsed[earlier])
     }
@@ -65,97 +66,9 @@ pub fn read(input: [u8], aquarium: Setup) -> List<Event> {
 
   spec accepted = entries
   events = routines.expand(entries)
-  proof routines.expanding_adds_no_doubles(accepted, events)
+  proof doubles.expanding_adds_no_doubles(accepted, events)
   proof routines.times_stay_on_the_minute(accepted, events)
   events
-}
-
-// A double is a line that reads a nutrient, doses a fertilizer or changes with a water at a
-// timestamp when an earlier line does too.
-fn refuse_doubles(edit outcomes: [Outcome<Entry>], nutrients: [Text]) {
-  proved require every outcome in outcomes {
-    if outcome is :parsed(entry) { entry.ends_in_calendar() }
-  }
-
-  claim every at in 0..outcomes.size { is_checked(old outcomes, at, outcomes[at]) }
-
-  spec given = outcomes
-  var first_lines = FirstLines()
-  for at, edit outcome in outcomes {
-    invariant every subject: Subject {
-      every when: Moment {
-        is_noted(first_lines, subject, when) == any i in 0..at {
-          given[i] is :parsed(done)
-            and tank.is_about(done.event.action, subject)
-            and routines.is_due(done, when)
-        }
-      }
-    }
-
-    :parsed(entry) = outcome else continue
-    line_number = entry.event.line_number
-    subjects = entry.event.action.subjects()
-    timestamps = entry.timestamps()
-    double = first_double(first_lines, subjects, timestamps)
-    note_line(edit first_lines, line_number, subjects, timestamps)
-    if double is some(found) {
-      outcome = :refused(Problem { line_number, message: found.message(nutrients) })
-    }
-  }
-}
-
-// The first line that has each subject at each timestamp.
-type FirstLines = Map<Subject, Map<Moment, Int>>
-
-data Double { subject: Subject, when: Moment, first_line: Int }
-
-fn first_double(first_lines: FirstLines, subjects: [Subject], timestamps: [Moment]) -> Double? {
-  claim (result is not none) == any subject in subjects {
-    any when in timestamps { is_noted(first_lines, subject, when) }
-  }
-
-  for subject in subjects {
-    lines = first_lines.get(subject) else continue
-    for when in timestamps {
-      if lines.get(when) is some(first_line) { return Double { subject, when, first_line } }
-    }
-  }
-
-  none
-}
-
-fn note_line(
-  edit first_lines: FirstLines,
-  line_number: Int,
-  subjects: [Subject],
-  timestamps: [Moment],
-) {
-  claim has_noted(old first_lines, subjects, timestamps, first_lines)
-
-  for at, subject in subjects {
-    invariant has_noted(old first_lines, subjects[..at], timestamps, first_lines)
-
-    edit lines = first_lines.get_or_insert(subject, Map())
-    spec before = lines
-    for i, when in timestamps {
-      invariant every noted: Moment {
-        lines.has(noted) == (before.has(noted) or timestamps[..i].has(noted))
-      }
-
-      _ = lines.get_or_insert(when, line_number)
-    }
-  }
-}
-
-fn Double.message(self, nutrients: [Text]) -> Text {
-  timestamp = replay.timestamp_text(@when)
-  done = match @subject {
-    :nutrient(column) => "{nutrients[column]} was already read at this time"
-    :fertilizer(name) => "fertilizer \"{name}\" was already dosed at {timestamp}"
-    :water(name) => "water \"{name}\" was already used for a change at {timestamp}"
-  }
-
-  "{done}, on line {@first_line}"
 }
 
 fn parse_entry(line_number: Int, text: Str, aquarium: Setup) -> Entry {

@@ -44,38 +44,7 @@ spec fn is_double_of(line: source.Line, earlier: source.Line, aquarium: Setup) -
     any other: Entry {
       records(text, aquarium, entry)
         and records(earlier_text, aquarium, other)
-        and routines.are_doubles(entry, other)
-    }
-  }
-}
-
-// `checked` is the outcome at `at`, or a refusal of its line if it doubles an earlier one.
-spec fn is_checked(outcomes: [Outcome<Entry>], at: Int, checked: Outcome<Entry>) -> Bool {
-  0 <= at < outcomes.size
-    and if outcomes[at] is :parsed(entry) and any earlier in 0..at {
-      outcomes[earlier] is :parsed(other) and routines.are_doubles(entry, other)
-    } {
-      checked is :refused(problem) and problem.line_number == entry.event.line_number
-    } else {
-      identical(checked, outcomes[at])
-    }
-}
-
-spec fn is_noted(first_lines: FirstLines, subject: Subject, when: Moment) -> Bool {
-  first_lines.get(subject) is some(lines) and lines.has(when)
-}
-
-// `after` has what `before` did, and each of the subjects at each of the timestamps.
-spec fn has_noted(
-  before: FirstLines,
-  subjects: [Subject],
-  timestamps: [Moment],
-  after: FirstLines,
-) -> Bool {
-  every subject: Subject {
-    every when: Moment {
-      is_noted(after, subject, when)
-        == (is_noted(before, subject, when) or (subjects.has(subject) and timestamps.has(when)))
+        and doubles.are_doubles(entry, other)
     }
   }
 }
@@ -96,7 +65,7 @@ proof fn records_agree(text: Str, aquarium: Setup, a: Entry, b: Entry) {
   require records(text, aquarium, a), records(text, aquarium, b)
 
   claim a.event.time == b.event.time and a.routine == b.routine
-  claim every subject: Subject {
+  claim every subject: tank.Subject {
     tank.is_about(a.event.action, subject) == tank.is_about(b.event.action, subject)
   }
 
@@ -118,7 +87,7 @@ proof fn lines_double_as_entries_do(
   claim is_double_of(line, earlier, aquarium)
     == (outcome is :parsed(entry)
       and earlier_outcome is :parsed(other)
-      and routines.are_doubles(entry, other))
+      and doubles.are_doubles(entry, other))
 }
 
 spec fn is_valid(line: source.Line, aquarium: Setup) -> Bool {

@@ -2,7 +2,6 @@
 // every few days is a routine.
 import time
 import ./replay { Event }
-import ./tank
 
 part routine_rules
 

@@ -27,12 +27,6 @@ pub spec fn are_times_of(entries: [Entry], events: [Event]) -> Bool {
     }
 }
 
-// The entries have the same nutrient, fertilizer or water, and there's a time when both are due.
-pub spec fn are_doubles(a: Entry, b: Entry) -> Bool {
-  tank.have_same_subject(a.event.action, b.event.action)
-    and any when: Moment { is_due(a, when) and is_due(b, when) }
-}
-
 spec fn is_in_line_order(entries: [Entry]) -> Bool {
   every later in 0..entries.size {
     every earlier in 0..later {
@@ -117,13 +111,4 @@ pub proof fn times_stay_on_the_minute(entries: [Entry], events: [Event]) {
   require are_times_of(entries, events)
   require every entry in entries { replay.is_on_the_minute(entry.event.time) }
   claim every event in events { replay.is_on_the_minute(event.time) }
-}
-
-pub proof fn expanding_adds_no_doubles(entries: [Entry], events: [Event]) {
-  require are_times_of(entries, events)
-  require every later in 0..entries.size {
-    every earlier in 0..later { not are_doubles(entries[later], entries[earlier]) }
-  }
-
-  claim replay.has_no_double_lines(events)
 }
