@@ -8,7 +8,7 @@ import ./setup { Setup }
 import ./source { Mistake, Outcome, Problem }
 import ./tank { Action, Amount, Liters, Reading, Share }
 
-part events_rules
+part events_grammar, events_rules
 
 // Returns the events in the order of their lines, and a routine's in time order.
 pub fn read(input: [u8], aquarium: Setup) -> List<Event> {
@@ -38,37 +38,11 @@ pub fn read(input: [u8], aquarium: Setup) -> List<Event> {
   lines = source.lines(input)
   var outcomes = source.parse_each(lines, (number, text) => parse_entry(number, text, aquarium))
   spec parsed = outcomes
-  prove every i, line in lines { is_outcome_of(line, aquarium, parsed[i]) }
   doubles.refuse(edit outcomes, aquarium.nutrients)
-  prove every at, line in lines {
-    match outcomes[at] {
-      :parsed(_) => is_accepted(lines, at, aquarium) and identical(outcomes[at], parsed[at])
-      :refused(problem) =>
-        problem.line_number == line.number and not is_accepted(lines, at, aquarium)
-    }
-  } by {
-    prove every earlier in 0..at {
-      is_double_of(line, lines[earlier], aquarium)
-        == (parsed[at] is :parsed(entry)
-          and parsed[earlier] is :parsed(other)
-          and doubles.are_doubles(entry, other))
-    } by {
-      lines_double_as_entries_do(line, lines[earlier], aquarium, parsed[at], parsed[earlier])
-    }
-  }
-
-  proof source.reports_each_line_once(lines, outcomes)
+  proof just_bad_lines_are_refused(lines, aquarium, parsed, outcomes)
   entries = source.gather(outcomes)
-  prove are_entries_of(input, aquarium, entries)
-  prove if setup.is_consistent(aquarium) {
-    every entry in entries { entry.event.action.fits(aquarium.start.size) }
-  }
-
-  spec accepted = entries
-  events = routines.expand(entries)
-  proof doubles.expanding_adds_no_doubles(accepted, events)
-  proof routines.times_stay_on_the_minute(accepted, events)
-  events
+  proof accepted_lines_can_be_replayed(input, aquarium, entries)
+  routines.expand(entries)
 }
 
 fn parse_entry(line_number: Int, text: Str, aquarium: Setup) -> Entry {
@@ -78,7 +52,6 @@ fn parse_entry(line_number: Int, text: Str, aquarium: Setup) -> Entry {
 
   claim if succeeds { replay.is_on_the_minute(result.event.time) }
   claim if succeeds { result.ends_in_calendar() }
-  claim if succeeds and result.event.action is :test(_) { result.routine is none }
 
   // No valid line is refused.
   claim if any entry: Entry { records(text, aquarium, entry) } { succeeds }

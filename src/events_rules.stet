@@ -1,4 +1,4 @@
-// What a log means, in the terms that events' claims use. None of this is ever run.
+// What a whole log means, in the terms that `read`'s claims use. None of this is ever run.
 part of events
 
 // Each line's event happens once each time that it's due, and nothing else happens.
@@ -38,6 +38,10 @@ spec fn is_accepted(lines: [source.Line], at: Int, aquarium: Setup) -> Bool {
     and every earlier in 0..at { not is_double_of(lines[at], lines[earlier], aquarium) }
 }
 
+spec fn is_valid(line: source.Line, aquarium: Setup) -> Bool {
+  line.words() is some(text) and any entry: Entry { records(text, aquarium, entry) }
+}
+
 // Each line is valid by itself, and both have some nutrient, fertilizer or water at one timestamp.
 spec fn is_double_of(line: source.Line, earlier: source.Line, aquarium: Setup) -> Bool {
   line.words() is some(text) and earlier.words() is some(earlier_text) and any entry: Entry {
@@ -58,24 +62,6 @@ spec fn is_outcome_of(line: source.Line, aquarium: Setup, outcome: Outcome<Entry
   }
 }
 
-// A line leaves no choice of when it happens, or of which nutrients, fertilizer or water it has.
-proof fn records_agree(text: Str, aquarium: Setup, a: Entry, b: Entry) {
-  about records(text, aquarium, a), records(text, aquarium, b)
-
-  require records(text, aquarium, a), records(text, aquarium, b)
-
-  claim a.event.time == b.event.time and a.routine == b.routine
-  claim every subject: tank.Subject {
-    tank.is_about(a.event.action, subject) == tank.is_about(b.event.action, subject)
-  }
-
-  claim (a.event.action is :test(_)) == (b.event.action is :test(_))
-  claim if a.event.action is :test(readings) and b.event.action is :test(others) {
-    readings.size == others.size
-      and every i, reading in readings { reading.column == others[i].column }
-  }
-}
-
 proof fn lines_double_as_entries_do(
   line: source.Line,
   earlier: source.Line,
@@ -90,101 +76,58 @@ proof fn lines_double_as_entries_do(
       and doubles.are_doubles(entry, other))
 }
 
-spec fn is_valid(line: source.Line, aquarium: Setup) -> Bool {
-  line.words() is some(text) and any entry: Entry { records(text, aquarium, entry) }
-}
+// Once each line is parsed and the doubles are refused, the lines that are left are just those that
+// should be accepted, and each of the others has one problem.
+proof fn just_bad_lines_are_refused(
+  lines: [source.Line],
+  aquarium: Setup,
+  parsed: [Outcome<Entry>],
+  checked: [Outcome<Entry>],
+) {
+  require parsed.size == lines.size, checked.size == lines.size
+  require source.are_in_order(lines)
+  require every at, line in lines { is_outcome_of(line, aquarium, parsed[at]) }
+  require every at in 0..checked.size { doubles.is_checked(parsed, at, checked[at]) }
 
-// What a line of the log means: a date, a time, perhaps a routine, and then a verb and its details,
-// with a space between each.
-spec fn records(text: Str, aquarium: Setup, entry: Entry) -> Bool {
-  opaque
-
-  event = entry.event
-  words = after_routine(tail(tail(text)))
-  details = tail(words)
-  timestamp(head(text), head(tail(text))) == event.time
-    and date_in(head(text)) is some(first_day)
-    and has_routine(tail(tail(text)), first_day, entry.routine)
-    and (head(words) == "test" or event.description == words)
-    and match head(words) {
-      "dose" => is_dose(details, aquarium, event.action)
-      "change" => is_change(details, aquarium, event.action)
-      "top-up" => is_top_up(details, aquarium.volume, event.action)
-      "test" => entry.routine is none
-        and event.action is :test(readings)
-        and are_readings(details, aquarium.nutrients, readings)
-        and event.description == describe_test(readings, aquarium.nutrients)
-      else => false
+  claim every at, line in lines {
+    match checked[at] {
+      :parsed(_) => is_accepted(lines, at, aquarium) and identical(checked[at], parsed[at])
+      :refused(problem) =>
+        problem.line_number == line.number and not is_accepted(lines, at, aquarium)
     }
-}
-
-spec fn head(text: Str) -> Str { text.cut(' ').0 }
-spec fn tail(text: Str) -> Str { text.cut(' ').1 else "" }
-
-spec fn date_in(word: Str) -> time.Date? {
-  if word.size == 10 { time.Date.parse(word) } else { none }
-}
-
-spec fn timestamp(date: Str, clock: Str) -> Moment? {
-  if clock.size != 5 { return none }
-  (try date_in(date)).at(try time.TimeOfDay.parse(clock))
-}
-
-// A routine is five words, `every N days until DATE`, and its 1,001st day would be after DATE.
-spec fn has_routine(text: Str, first_day: time.Date, found: Routine?) -> Bool {
-  opaque
-
-  routine = found else return head(text) != "every"
-  digits = head(tail(text))
-  unit = head(tail(tail(text)))
-  ending = tail(tail(tail(text)))
-  head(text) == "every"
-    and digits.bytes.parse_digits(10) == routine.days_apart
-    and (unit == "days" or unit == "day")
-    and head(ending) == "until"
-    and date_in(head(tail(ending))) is some(last_day)
-    and routine.span == last_day.day_number() - first_day.day_number()
-    and routine.span < 1000 * routine.days_apart
-}
-
-spec fn after_routine(text: Str) -> Str {
-  if head(text) == "every" { tail(tail(tail(tail(tail(text))))) } else { text }
-}
-
-// A dose has the written amount, in the named fertilizer's own unit, and that one's contents.
-spec fn is_dose(details: Str, aquarium: Setup, action: Action) -> Bool {
-  action is :dose(name, amount, strengths)
-    and name == quantity.after_unit(details)
-    and aquarium.fertilizers.get(name) is some(fertilizer)
-    and strengths == fertilizer.strengths
-    and quantity.starts_with(details, amount, fertilizer.dose_unit)
-    and amount.units <= aquarium.volume.units * 1000
-}
-
-// A change swaps the written percentage, or the written liters of the tank's, for the named water.
-spec fn is_change(details: Str, aquarium: Setup, action: Action) -> Bool {
-  action is :change(name, share, new_water)
-    and name == quantity.after_unit(details)
-    and aquarium.waters.get(name) is some(water)
-    and new_water == water
-    and (quantity.starts_with(details, share.part, :percent) and share.whole == 100
-      or quantity.starts_with(details, share.part, :liters) and share.whole == aquarium.volume)
-}
-
-spec fn is_top_up(details: Str, volume: Liters, action: Action) -> Bool {
-  action is :top_up
-    and (details == "" or any liters: tank.Number {
-      quantity.spells(details, liters, :liters) and 0 < liters <= volume
-    })
-}
-
-// A test has a reading for each item of its list, in the written order, and no nutrient has two.
-spec fn are_readings(details: Str, nutrients: [Text], readings: [Reading]) -> Bool {
-  details.size <= Size.max_items()
-    and readings.size == details.split(',').count()
-    and every i, item in details.split(',') {
-      nutrients.find(setup.nutrient_of(item)) == readings[i].column
-        and setup.gives_level(item, readings[i].level)
-        and every earlier in 0..i { readings[earlier].column != readings[i].column }
+  } by {
+    prove every earlier in 0..at {
+      is_double_of(line, lines[earlier], aquarium)
+        == (parsed[at] is :parsed(entry)
+          and parsed[earlier] is :parsed(other)
+          and doubles.are_doubles(entry, other))
+    } by {
+      lines_double_as_entries_do(line, lines[earlier], aquarium, parsed[at], parsed[earlier])
     }
+  }
+
+  claim source.are_on_different_lines(source.problems_among(checked)) by {
+    source.reports_each_line_once(lines, checked)
+  }
+}
+
+// If every line is accepted, the events that they expand to have no doubles, and are on the minute.
+proof fn accepted_lines_can_be_replayed(input: [u8], aquarium: Setup, entries: [Entry]) {
+  require are_entries_of(input, aquarium, entries)
+  require every at in 0..entries.size { is_accepted(source.lines(input), at, aquarium) }
+  require every entry in entries { replay.is_on_the_minute(entry.event.time) }
+
+  claim if setup.is_consistent(aquarium) {
+    every entry in entries { entry.event.action.fits(aquarium.start.size) }
+  }
+
+  claim every events: List<Event> {
+    if routines.are_times_of(entries, events) {
+      replay.has_no_double_lines(events)
+        and every event in events { replay.is_on_the_minute(event.time) }
+    }
+  } by {
+    doubles.expanding_adds_no_doubles(entries, events)
+    routines.times_stay_on_the_minute(entries, events)
+  }
 }

@@ -153,7 +153,7 @@ pub fn gather<T: Owned>(take outcomes: List<Outcome<T>>) -> List<T> {
   }
 
   claim if fails Rejected(e) {
-    not e.problems.is_empty() and e.problems == outcomes.filter_map(outcome => problem_of(outcome))
+    not e.problems.is_empty() and e.problems == problems_among(outcomes)
   }
 
   claim if fails Rejected(e) {
@@ -224,9 +224,13 @@ spec fn are_lines_among(written: [List<u8>], count: Int, found: [Line]) -> Bool 
         and line.bytes.size > 0
         and line.bytes == content(written[line.number - 1])
     }
-    and every later in 0..found.size {
-      every earlier in 0..later { found[earlier].number < found[later].number }
-    }
+    and are_in_order(found)
+}
+
+pub spec fn are_in_order(found: [Line]) -> Bool {
+  every later in 0..found.size {
+    every earlier in 0..later { found[earlier].number < found[later].number }
+  }
 }
 
 // The line's words with one space between each two, or none if it isn't plain text.
@@ -291,6 +295,10 @@ spec fn problem_of<T: Owned>(outcome: Outcome<T>) -> Problem? {
   if outcome is :refused(problem) { problem } else { none }
 }
 
+pub spec fn problems_among<T: Owned>(outcomes: [Outcome<T>]) -> [Problem] {
+  outcomes.filter_map(outcome => problem_of(outcome))
+}
+
 pub spec fn are_on_different_lines(problems: [Problem]) -> Bool {
   every later in 0..problems.size {
     every earlier in 0..later { problems[earlier].line_number != problems[later].line_number }
@@ -299,16 +307,12 @@ pub spec fn are_on_different_lines(problems: [Problem]) -> Bool {
 
 // If each outcome is refused only under its own line's number, `gather` reports no line twice.
 pub proof fn reports_each_line_once<T: Owned>(found: [Line], outcomes: [Outcome<T>]) {
-  require outcomes.size == found.size
-  require every later in 0..found.size {
-    every earlier in 0..later { found[earlier].number < found[later].number }
-  }
-
+  require outcomes.size == found.size, are_in_order(found)
   require every i, outcome in outcomes {
     if outcome is :refused(problem) { problem.line_number == found[i].number }
   }
 
-  spec problems = outcomes.filter_map(outcome => problem_of(outcome))
+  spec problems = problems_among(outcomes)
   claim are_on_different_lines(problems)
   claim every problem in problems {
     any line in found { problem.line_number == line.number }
