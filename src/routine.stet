@@ -18,11 +18,12 @@ pub data Entry { event: Event, routine: Routine? }
 
 pub fn Routine.times(self) -> Int { @span / @days_apart + 1 }
 
-// Returns each time that the entry happens, earliest first.
+// Returns each time that the entry happens, earliest first. The search for doubles and the replay
+// both take their times from here.
 pub fn Entry.timestamps(self) -> List<Moment> {
   proved require @ends_in_calendar()
 
-  claim every when: Moment { result.has(when) == is_due(self, when) }
+  claim are_timestamps_of(self, result)
 
   routine = @routine else return [@event.time]
   times = List.filled_by(routine.times(), n => @event.time + 24h * (n * routine.days_apart))
@@ -65,13 +66,11 @@ fn add_events(edit events: List<Event>, take entry: Entry) {
 
   claim is_added(old entry, old events, events)
 
-  var event = take entry.event
-  if entry.routine is some(routine) {
-    for _ in 1..routine.times() {
-      events.push(event)
-      event.time += 24h * routine.days_apart
-    }
+  // Most lines aren't routines, and it's quicker to move such a line's event than to copy it.
+  if entry.routine is none {
+    events.push(take entry.event)
+    return
   }
 
-  events.push(event)
+  for when in entry.timestamps() { events.push(Event { ..entry.event, time: when }) }
 }

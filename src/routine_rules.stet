@@ -10,6 +10,14 @@ pub spec fn is_due(entry: Entry, when: Moment) -> Bool {
   0 <= waited <= routine.span * day_micros and waited % (routine.days_apart * day_micros) == 0
 }
 
+// These are just the times when the entry is due, in order and once each.
+pub spec fn are_timestamps_of(entry: Entry, timestamps: [Moment]) -> Bool {
+  every when: Moment { timestamps.has(when) == is_due(entry, when) }
+    and every later in 0..timestamps.size {
+      every earlier in 0..later { timestamps[earlier] < timestamps[later] }
+    }
+}
+
 // It's the entry's event in all but its time, which is one when the entry is due.
 spec fn is_time_of(entry: Entry, event: Event) -> Bool {
   is_due(entry, event.time) and identical(event, Event { ..entry.event, time: event.time })
@@ -41,32 +49,18 @@ pub spec fn Entry.ends_in_calendar(self) -> Bool {
   @event.time.micros() + routine.span * day_micros < 2_932_897 * day_micros
 }
 
-spec fn times_of(entry: Entry) -> Int {
-  if entry.routine is some(routine) { routine.span / routine.days_apart + 1 } else { 1 }
-}
-
-// It's the entry's event, after it has happened `n` times.
-spec fn is_nth(entry: Entry, n: Int, event: Event) -> Bool {
-  days = if entry.routine is some(routine) { n * routine.days_apart } else { 0 }
-  event.time.micros() == entry.event.time.micros() + days * day_micros
-    and identical(event, Event { ..entry.event, time: event.time })
-}
-
-spec fn is_added(entry: Entry, before: [Event], after: [Event]) -> Bool {
-  after.size == before.size + times_of(entry)
-    and identical(after[..before.size], before)
-    and every i in before.size..after.size { is_nth(entry, i - before.size, after[i]) }
-}
-
+// How often the entry has happened before `when`, if it's due then.
 spec fn count_before(entry: Entry, when: Moment) -> Int {
   routine = entry.routine else return 0
   (when.micros() - entry.event.time.micros()) / (routine.days_apart * day_micros)
 }
 
-// Counting off an entry's times reaches just those when it's due.
-proof fn counts_due_times(entry: Entry, n: Int, event: Event) {
-  claim (0 <= n < times_of(entry) and is_nth(entry, n, event))
-    == (is_time_of(entry, event) and n == count_before(entry, event.time))
+// `after` is `before`, and then the entry's event at each of its timestamps.
+spec fn is_added(entry: Entry, before: [Event], after: [Event]) -> Bool {
+  before.size <= after.size
+    and identical(after[..before.size], before)
+    and are_timestamps_of(entry, after[before.size..].map(event => event.time))
+    and every i in before.size..after.size { is_time_of(entry, after[i]) }
 }
 
 proof fn times_join(entries: [Entry], at: Int, before: [Event], after: [Event]) {
@@ -74,15 +68,6 @@ proof fn times_join(entries: [Entry], at: Int, before: [Event], after: [Event]) 
   require are_times_of(entries[..at], before), replay.is_as_written(before)
   claim are_times_of(entries[..at + 1], after)
   claim replay.is_as_written(after)
-
-  entry = entries[at]
-
-  prove every event: Event {
-    if is_time_of(entry, event) { after.has(event) }
-  } by {
-    n = count_before(entry, event.time)
-    counts_due_times(entry, n, event)
-  }
 }
 
 // In the calendar's terms, an entry is due at its own time of day, on each Nth day from its own
