@@ -37,11 +37,12 @@ pub fn read(input: [u8]) -> Setup {
   claim if fails Rejected(e) { source.reports_flaws(input, e.problems) }
 
   lines = source.lines(input)
-  entries = source.parse_all(lines, (line_number, text) => Entry {
+  outcomes = source.parse_each(lines, (line_number, text) => Entry {
     line_number,
     declaration: parse_declaration(text),
   })
 
+  entries = source.gather(outcomes)
   prove every i, line in lines {
     entries[i].line_number == line.number
       and line.words() is some(text)

@@ -88,39 +88,9 @@ fn Line.text(self) -> Text {
   text.words().list().join(" ")
 }
 
-// Parses each line, given its number and text. If any has a mistake, fails with all that do.
-pub fn parse_all<T: Owned>(entries: [Line], parse: fn(Int, Str) -> T fails Mistake) -> List<T> {
-  claim if succeeds { result.size == entries.size }
-  claim if succeeds {
-    every i, line in entries {
-      line.words() is some(text)
-        and parse(line.number, text) returns item
-        and identical(item, result[i])
-    }
-  }
-
-  claim if fails Rejected(e) { not e.problems.is_empty() }
-
-  // Every bad line is reported once, in order and under its own number, and no good line is.
-  claim if fails Rejected(e) {
-    e.problems == entries.filter_map(line => problem_in(line, parse))
-  }
-
-  outcomes = parse_each(entries, parse)
-
-  // Each outcome has its own line's problem, so the two lists of problems agree all the way along.
-  prove every i, line in entries { problem_of(outcomes[i]) == problem_in(line, parse) }
-  prove every n in 0..=entries.size {
-    outcomes[..n].filter_map(outcome => problem_of(outcome))
-      == entries[..n].filter_map(line => problem_in(line, parse))
-  }
-
-  gather(outcomes)
-}
-
 pub type Outcome<T> = parsed(T) | refused(Problem)
 
-// The first half of `parse_all`, for a caller that compares the lines before it calls `gather`.
+// Parses each line by itself, given its number and text.
 pub fn parse_each<T: Owned>(
   entries: [Line],
   parse: fn(Int, Str) -> T fails Mistake,
@@ -131,11 +101,27 @@ pub fn parse_each<T: Owned>(
       :parsed(item) => line.words() is some(text)
         and parse(line.number, text) returns parsed
         and identical(parsed, item)
-      :refused(problem) => problem.line_number == line.number and problem_in(line, parse) == problem
+      :refused(problem) =>
+        problem.line_number == line.number and problem_from_parsing(line, parse) == problem
     }
   }
 
-  entries.map(line => parse_line(line, parse))
+  // Every bad line has its problem once, in order and under its own number, and no good line has.
+  claim problems_among(result) == entries.filter_map(line => problem_from_parsing(line, parse))
+
+  outcomes = entries.map(line => parse_line(line, parse))
+
+  // Each outcome has its own line's problem, so the two lists of problems agree all the way along.
+  prove every i, line in entries {
+    problem_if_refused(outcomes[i]) == problem_from_parsing(line, parse)
+  }
+
+  prove every n in 0..=entries.size {
+    outcomes[..n].filter_map(outcome => problem_if_refused(outcome))
+      == entries[..n].filter_map(line => problem_from_parsing(line, parse))
+  }
+
+  outcomes
 }
 
 fn parse_line<T: Owned>(line: Line, parse: fn(Int, Str) -> T fails Mistake) -> Outcome<T> {
@@ -146,6 +132,7 @@ fn parse_line<T: Owned>(line: Line, parse: fn(Int, Str) -> T fails Mistake) -> O
   :parsed(item)
 }
 
+// Returns what every line was parsed as, or if any was refused, fails with all of their problems.
 pub fn gather<T: Owned>(take outcomes: List<Outcome<T>>) -> List<T> {
   claim if succeeds {
     result.size == outcomes.size
@@ -283,7 +270,10 @@ proof fn plain_lines_make_plain_text(text: [u8]) {
   if end < text.size { plain_lines_make_plain_text(text[end + 1..]) }
 }
 
-spec fn problem_in<T: Exact>(line: Line, parse: fn(Int, Str) -> T fails Mistake) -> Problem? {
+spec fn problem_from_parsing<T: Exact>(
+  line: Line,
+  parse: fn(Int, Str) -> T fails Mistake,
+) -> Problem? {
   _ = parse(line.number, line.text()) catch mistake {
     return Problem { line_number: line.number, message: mistake.message }
   }
@@ -291,12 +281,12 @@ spec fn problem_in<T: Exact>(line: Line, parse: fn(Int, Str) -> T fails Mistake)
   none
 }
 
-spec fn problem_of<T: Owned>(outcome: Outcome<T>) -> Problem? {
+spec fn problem_if_refused<T: Owned>(outcome: Outcome<T>) -> Problem? {
   if outcome is :refused(problem) { problem } else { none }
 }
 
 pub spec fn problems_among<T: Owned>(outcomes: [Outcome<T>]) -> [Problem] {
-  outcomes.filter_map(outcome => problem_of(outcome))
+  outcomes.filter_map(outcome => problem_if_refused(outcome))
 }
 
 pub spec fn are_on_different_lines(problems: [Problem]) -> Bool {

@@ -1,8 +1,10 @@
 fn numbered(input: [u8]) -> List<Text> {
-  parse_all(lines(input), (number, text) => {
+  outcomes = parse_each(lines(input), (number, text) => {
     if text == "bad" { fail Mistake { message: "it's bad" } }
     "{number} {text}"
   })
+
+  gather(outcomes)
 }
 
 fn rejected_lines(input: [u8]) -> List<Int?> {
