@@ -1,8 +1,8 @@
 // Finds the log's doubles. A double is a line that reads a nutrient, doses a fertilizer or changes
 // with a water at a timestamp when an earlier line does too.
+import ./parsing { Outcome, Problem }
 import ./replay { Event }
 import ./routine as routines { Entry }
-import ./source { Outcome, Problem }
 import ./tank { Subject }
 
 part doubles_rules

@@ -1,11 +1,12 @@
 // Reads the log, and checks each of its events against the tank file.
 import time
 import ./doubles
+import ./parsing { Outcome, Problem, Rejected }
 import ./quantity { Quantity }
 import ./replay { Event }
 import ./routine as routines { DaysApart, Entry, Routine, max_times }
 import ./setup { Setup }
-import ./source { Mistake, Outcome, Problem }
+import ./source { Mistake }
 import ./tank { Action, Amount, Liters, Reading, Share }
 
 part events_grammar, events_rules
@@ -27,20 +28,20 @@ pub fn read(input: [u8], aquarium: Setup) -> List<Event> {
 
   // Anything but text may be damage that has replaced a dose.
   claim if succeeds { source.is_all_text(input) }
-  claim if fails source.Rejected(e) { source.reports_flaws(input, e.problems) }
+  claim if fails Rejected(e) { parsing.reports_flaws(input, e.problems) }
 
   // Exactly the lines that record no event, or double an earlier line, are reported.
-  claim if fails source.Rejected(e) { are_problems_of(input, aquarium, e.problems) }
+  claim if fails Rejected(e) { are_problems_of(input, aquarium, e.problems) }
 
   // No line is reported twice, however often it would happen.
-  claim if fails source.Rejected(e) { source.are_on_different_lines(e.problems) }
+  claim if fails Rejected(e) { parsing.are_on_different_lines(e.problems) }
 
   lines = source.lines(input)
-  var outcomes = source.parse_each(lines, (number, text) => parse_entry(number, text, aquarium))
+  var outcomes = parsing.parse_each(lines, (number, text) => parse_entry(number, text, aquarium))
   spec parsed = outcomes
   doubles.refuse(edit outcomes, aquarium.nutrients)
   proof just_bad_lines_are_refused(lines, aquarium, parsed, outcomes)
-  entries = source.gather(outcomes)
+  entries = parsing.gather(outcomes)
   proof accepted_lines_can_be_replayed(input, aquarium, entries)
   routines.expand(entries)
 }

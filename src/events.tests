@@ -178,7 +178,7 @@ test "an unknown event, or a top-up with anything but pure water, is reported" {
 test "a tank file with no fertilizers says so" {
   bare = setup.read("volume: 1 L\nstart: K 0 ppm")
   message = `unknown fertilizer "KNO3" (the tank file has none)`
-  expected = source.Rejected { problems: [source.Problem { line_number: 1, message }] }
+  expected = Rejected { problems: [Problem { line_number: 1, message }] }
   expect read("2027-01-04 09:00 dose 1 g KNO3", bare) fails rejected and rejected == expected
 }
 

@@ -18,7 +18,7 @@ spec fn are_entries_of(input: [u8], aquarium: Setup, entries: [Entry]) -> Bool {
   }
 }
 
-pub spec fn are_problems_of(input: [u8], aquarium: Setup, problems: [source.Problem]) -> Bool {
+pub spec fn are_problems_of(input: [u8], aquarium: Setup, problems: [Problem]) -> Bool {
   lines = source.lines(input)
   problems.size > 0
     and every at, line in lines {
@@ -106,8 +106,8 @@ proof fn just_bad_lines_are_refused(
     }
   }
 
-  claim source.are_on_different_lines(source.problems_among(checked)) by {
-    source.reports_each_line_once(lines, checked)
+  claim parsing.are_on_different_lines(parsing.problems_among(checked)) by {
+    parsing.reports_each_line_once(lines, checked)
   }
 }
 

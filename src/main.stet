@@ -6,10 +6,11 @@ import cli
 import io
 import system
 import ./events
+import ./parsing { Problem, Rejected }
 import ./replay
 import ./report
 import ./setup
-import ./source { Problem }
+import ./source
 
 // Replays an aquarium's log, and estimates each nutrient's level after every event.
 //
@@ -67,10 +68,10 @@ fn estimate(options: Options) -> Text {
 
   // It refuses the files only for a mistake that was found, and passes on every one.
   claim if fails BadFile(file) {
-    any setup.read(_) failed source.Rejected(e) {
+    any setup.read(_) failed Rejected(e) {
       file.name == "{options.tank.path()}" and file.problems == e.problems
     }
-      or any events.read(_, _) failed source.Rejected(e) {
+      or any events.read(_, _) failed Rejected(e) {
         file.name == "{options.log.path()}" and file.problems == e.problems
       }
       or any replay.replay(_, _, _) failed replay.LevelTooHigh(e) {
@@ -84,11 +85,11 @@ fn estimate(options: Options) -> Text {
 
   tank_name = "{options.tank.path()}"
   log_name = "{options.log.path()}"
-  aquarium = setup.read(io.read(options.tank.path())) catch source.Rejected(e) {
+  aquarium = setup.read(io.read(options.tank.path())) catch Rejected(e) {
     fail BadFile { name: tank_name, problems: e.problems }
   }
 
-  logged = events.read(io.read(options.log.path()), aquarium) catch source.Rejected(e) {
+  logged = events.read(io.read(options.log.path()), aquarium) catch Rejected(e) {
     fail BadFile { name: log_name, problems: e.problems }
   }
 

@@ -1,7 +1,8 @@
 // Reads the tank file: the volume, the starting levels, and what each fertilizer and water
 // contains.
+import ./parsing { Problem, Rejected }
 import ./quantity { Quantity, Unit }
-import ./source { Mistake, Problem, Rejected }
+import ./source { Mistake }
 import ./tank { Level, Liters, MgPerLiter, Strength }
 
 part setup_rules
@@ -34,15 +35,15 @@ type Declaration =
 pub fn read(input: [u8]) -> Setup {
   claim if succeeds { describes(input, result) and is_consistent(result) }
   claim if succeeds { source.is_all_text(input) }
-  claim if fails Rejected(e) { source.reports_flaws(input, e.problems) }
+  claim if fails Rejected(e) { parsing.reports_flaws(input, e.problems) }
 
   lines = source.lines(input)
-  outcomes = source.parse_each(lines, (line_number, text) => Entry {
+  outcomes = parsing.parse_each(lines, (line_number, text) => Entry {
     line_number,
     declaration: parse_declaration(text),
   })
 
-  entries = source.gather(outcomes)
+  entries = parsing.gather(outcomes)
   prove every i, line in lines {
     entries[i].line_number == line.number
       and line.words() is some(text)

@@ -1,10 +1,12 @@
+import ./parsing
+
 fn numbered(input: [u8]) -> List<Text> {
-  outcomes = parse_each(lines(input), (number, text) => {
+  outcomes = parsing.parse_each(lines(input), (number, text) => {
     if text == "bad" { fail Mistake { message: "it's bad" } }
     "{number} {text}"
   })
 
-  gather(outcomes)
+  parsing.gather(outcomes)
 }
 
 fn rejected_lines(input: [u8]) -> List<Int?> {
