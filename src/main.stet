@@ -11,6 +11,7 @@ import ./replay
 import ./report
 import ./setup
 import ./source
+import ./tank { max_level }
 
 // Replays an aquarium's log, and estimates each nutrient's level after every event.
 //
@@ -94,7 +95,7 @@ fn estimate(options: Options) -> Text {
   }
 
   history = replay.replay(logged, aquarium.start, aquarium.volume) catch e {
-    message = "impossible amount: this dose would take a level above 1000000 mg/L"
+    message = "impossible amount: this dose would take a level above {max_level} mg/L"
     fail BadFile {
       name: log_name,
       problems: [Problem { line_number: e.dose.line_number, message }],

@@ -43,7 +43,8 @@ spec fn is_in_line_order(entries: [Entry]) -> Bool {
   }
 }
 
-// DATE is before the year 10000, so none of the times is clamped to a Moment's range.
+// DATE is before the year 10000, which begins 2,932,897 days after 1970 does. So none of the times
+// is clamped to a Moment's range.
 pub spec fn Entry.ends_in_calendar(self) -> Bool {
   routine = @routine else return true
   @event.time.micros() + routine.span * day_micros < 2_932_897 * day_micros

@@ -3,7 +3,7 @@
 import ./parsing { Problem, Rejected }
 import ./quantity { Quantity, Unit }
 import ./source { Mistake }
-import ./tank { Level, Liters, MgPerLiter, Strength }
+import ./tank { Level, Liters, MgPerLiter, Strength, max_level }
 
 part setup_rules
 
@@ -236,15 +236,18 @@ pub fn parse_levels(text: Str) -> Map<Text, Level> {
 
     invariant every name, _ in contents { _rest.has(name) or levels.has(name) }
 
-    levels[nutrient] =
-      to_level(given) else fail given.impossible("a level is from 0 to 1000000 {given.unit.symbol}")
+    levels[nutrient] = to_level(given)
+      else fail given.impossible("a level is from 0 to {max_level} {given.unit.symbol}")
   }
 
   levels
 }
 
 fn to_level(given: Quantity) -> Level? {
+  // This claim spells the limit out, so that a slip in `max_level` would break it.
   claim (result is not none) == (0 <= given.number <= 1_000_000)
+
+  // A level has three more places than a written number.
   claim if result is some(level) { level.units == given.number.units * 1000 }
 
   Level.of(try MgPerLiter.from_decimal(given.number, :ceiling))

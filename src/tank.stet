@@ -14,9 +14,15 @@ pub type Amount = Number where it > 0
 // The mg of one nutrient in a mL or a g of fertilizer, which can't outweigh the fertilizer itself.
 pub type Strength = Number where 0 <= it <= 1000
 
-// A concentration in mg/L. At the limit, the nutrient would weigh as much as the water.
+// At this many mg/L, the nutrient would weigh as much as the water.
+pub const max_level = 1_000_000
+
 pub type MgPerLiter = Decimal(9)
-pub type Level = MgPerLiter where 0 <= it <= 1_000_000
+pub type Level = MgPerLiter where 0 <= it <= max_level
+
+// A mass is counted in 10^-15 mg, since it's a level's 9 places times a volume's 6. An amount times
+// a strength has only 12 places, so it's multiplied by this to make a mass.
+pub const dose_to_mass = 1000
 
 // The fraction of the water that a change swaps, such as 30 of 120 L, or 25 of 100%.
 pub data Share { part: Number, whole: Number } where 0 < part <= whole
@@ -50,11 +56,10 @@ pub fn Action.subjects(self) -> List<Subject> {
 fn dosed(level: Level, amount: Amount, strength: Strength, volume: Liters) -> Level? {
   claim if result is some(after) { is_dosed(level, after, amount, strength, volume) }
   claim (result is none)
-    == (mass(level.units, volume) + dose_mass(amount, strength)
-      > mass(1_000_000_000_000_000, volume))
+    == (mass(level.units, volume) + dose_mass(amount, strength) > max_mass(volume))
 
-  added = i128(amount.units) * strength.units * 1000
-  rise = (added + volume.units - 1) / volume.units
+  added = i128(amount.units) * strength.units * dose_to_mass
+  rise = (added + volume.units - 1) / volume.units  // This rounds up.
   Level.of(MgPerLiter.units(try Int.of(rise + level.units)))
 }
 
@@ -123,9 +128,12 @@ pub fn Action.fits(self, nutrient_count: Int) -> Bool {
 // The rules, as balances of mass in exact arithmetic. A mass is counted in 10^-15 mg.
 pub spec fn mass(level_units: Int, water: Number) -> Int { level_units * water.units }
 
+// The 1000 takes 12 places to 15. It's spelled out so that a slip in `dose_to_mass` is caught.
 pub spec fn dose_mass(amount: Amount, strength: Strength) -> Int {
   amount.units * strength.units * 1000
 }
+
+spec fn max_mass(volume: Liters) -> Int { mass(MgPerLiter(max_level).units, volume) }
 
 // `level` is the lowest one at which this much water holds all of the mass.
 spec fn holds(level: Level, water: Number, exact_mass: Int) -> Bool {
@@ -190,13 +198,12 @@ pub spec fn have_same_subject(a: Action, b: Action) -> Bool {
   any subject: Subject { is_about(a, subject) and is_about(b, subject) }
 }
 
-// The action is a dose that would put more of some nutrient in the tank than 1,000,000 mg/L.
+// The action is a dose that would put more of some nutrient in the tank than `max_level`.
 pub spec fn overflows(action: Action, levels: [Level], volume: Liters) -> Bool {
   has_one_for_each(action, levels)
     and action is :dose(_, amount, strengths)
     and any i in 0..levels.size {
-      mass(levels[i].units, volume) + dose_mass(amount, strengths[i])
-        > mass(1_000_000_000_000_000, volume)
+      mass(levels[i].units, volume) + dose_mass(amount, strengths[i]) > max_mass(volume)
     }
 }
 

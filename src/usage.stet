@@ -11,6 +11,11 @@ part usage_rules
 // A figure as it's shown, in mg/L or in mg/L per day. It's negative if the tank gained.
 pub type Figure = Decimal(3)
 
+// A level has 9 places and a figure has 3, so this many of a level's units make one of a figure's.
+const level_units_per_thousandth = 1_000_000
+
+const minutes_per_day = 24 * 60
+
 // Over less time than this, a use per day would mostly be the test kit's error.
 const min_counted_minutes = 6 * 60
 
@@ -91,7 +96,7 @@ fn effect_between(events: [Event], from: Int, to: Int, column: Size, volume: Lit
   require 0 <= from <= to < events.size
   claim is_effect(result, events, from, to, column, volume)
 
-  if from == to { return effect_of(:top_up, 0, column, volume) }
+  if from == to { return no_effect() }
   if to == from + 1 {
     return effect_of(
       events[from].action,
@@ -107,6 +112,16 @@ fn effect_between(events: [Event], from: Int, to: Int, column: Size, volume: Lit
     .then(effect_between(events, middle, to, column, volume))
 }
 
+// All of the water stays, nothing is added and no time passes.
+fn no_effect() -> Effect {
+  Effect {
+    stays: Integer.from_int(1),
+    added: Integer.from_int(0),
+    minutes: Integer.from_int(0),
+    scale: Integer.from_int(1),
+  }
+}
+
 // The effect of an action, and then of waiting for some minutes.
 fn effect_of(action: Action, wait: Int, column: Size, volume: Liters) -> Effect {
   claim result.scale.value() == whole(action) and result.stays.value() == staying(action)
@@ -115,7 +130,7 @@ fn effect_of(action: Action, wait: Int, column: Size, volume: Liters) -> Effect 
 
   (stays, scale, added) = match action {
     :dose(_, amount, strengths) =>
-      (1, 1, Integer.from_int(amount.units).mul_int(strengths[column].units * 1000))
+      (1, 1, Integer.from_int(amount.units).mul_int(strengths[column].units * tank.dose_to_mass))
     :change(_, share, new_water) => (
       share.whole.units - share.part.units,
       share.whole.units,
@@ -169,7 +184,7 @@ pub fn Loss.per_day(self, volume: Liters) -> Figure? {
   }
 
   if @minutes.compare(@scale.mul_int(min_counted_minutes)) < 0 { return none }
-  figure(@mass.mul_int(24 * 60), @minutes, volume)
+  figure(@mass.mul_int(minutes_per_day), @minutes, volume)
 }
 
 // Adds up the nutrient's losses after its first reading. Returns none if it wasn't read twice.
@@ -207,7 +222,8 @@ fn Loss.plus(self, other: Loss) -> Loss {
 fn figure(mass: Integer, divisor: Integer, volume: Liters) -> Figure {
   claim if divisor.value() > 0 { is_rounded(result, mass.value(), divisor.value(), volume) }
 
-  thousandths = mass.div_rounded(divisor.mul_int(volume.units).mul_int(1_000_000), :half_up)
+  one_thousandth = divisor.mul_int(volume.units).mul_int(level_units_per_thousandth)
+  thousandths = mass.div_rounded(one_thousandth, :half_up)
     else panic("a scale is above 0, and so is a time that gives a use per day")
   Figure.units(thousandths.to_int() else panic("at most 1,000,000 mg/L is used in 6 hours"))
 }

@@ -183,7 +183,7 @@ pub spec fn are_comparisons(
 }
 
 // `figure` is the mg/L that `mass / divisor` makes, to the nearest thousandth. A half goes away
-// from 0.
+// from 0. A thousandth of a mg/L is 1,000,000 of a level's units.
 pub spec fn is_rounded(figure: Figure, mass: Int, divisor: Int, volume: Liters) -> Bool {
   thousandth = divisor * volume.units * 1_000_000
   error = figure.units * thousandth - mass
