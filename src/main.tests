@@ -1,22 +1,7 @@
 // These tests run the real main on a simulated machine.
 import system { FakeDisk, FakeEnv, FakeLog, FakeStdout }
 import server/scenarios { CommandResult, run_command }
-
-const example_tank: [u8] = embed "../examples/tank.txt"
-const example_log: [u8] = embed "../examples/log.txt"
-
-fn expect_run(tank: [u8], log: [u8], expected: CommandResult) {
-  scenarios.run(main, autostart: false, () => {
-    scenarios.write_file("tank", tank)
-    scenarios.write_file("log", log)
-    expect run_command("tank log") == expected
-  })
-}
-
-fn refused(problems: [Str]) -> CommandResult {
-  summary = "aquadose: no levels are shown, since they could be wrong"
-  CommandResult { exit_code: 1, stderr: "{problems.join("\n")}\n{summary}\n" }
-}
+import ./helpers { example_log, example_tank, expect_run, refused, round_tank }
 
 test "the example, as worked out by hand" with scenarios {
   stdout = """
@@ -86,13 +71,6 @@ test "a trace dose that shows as 0.000 still counts toward later rows" with scen
   expect_run(example_tank, log, CommandResult { stdout })
 }
 
-const two_nutrients = """
-  volume: 100 L
-  start: NO3 20 mg/L, K 10 mg/L
-  fertilizer Mix: NO3 100 mg/mL, K 50 mg/mL
-  water RO: pure
-  """
-
 test "first readings are listed with no use per day" with scenarios {
   log = """
     2027-02-01 08:00 dose 10 mL Mix
@@ -117,16 +95,10 @@ test "first readings are listed with no use per day" with scenarios {
     2027-02-01 08:00     4  NO3         20.000   16.000   4.000        -
 
     """
-  expect_run(two_nutrients, log, CommandResult { stdout })
+  expect_run(round_tank, log, CommandResult { stdout })
 }
 
 test "a second reading gives the use per day, and an average" with scenarios {
-  tank = """
-    volume: 120 L
-    start: NO3 10 mg/L, K 5 mg/L, Fe 0 mg/L
-    fertilizer KNO3: NO3 613 mg/g, K 387 mg/g
-    water tap: NO3 5 mg/L, K 2 mg/L
-    """
   log = """
     2027-01-03 09:00 test NO3 12 mg/L
     2027-01-03 09:00 change 50% tap
@@ -152,7 +124,7 @@ test "a second reading gives the use per day, and an average" with scenarios {
     NO3: average use 1.023 mg/L per day
 
     """
-  expect_run(tank, log, CommandResult { stdout })
+  expect_run(example_tank, log, CommandResult { stdout })
 }
 
 test "each nutrient counts days from its own readings, and averages follow the start line"
@@ -190,7 +162,7 @@ test "each nutrient counts days from its own readings, and averages follow the s
     K: average use 0.500 mg/L per day
 
     """
-  expect_run(two_nutrients, log, CommandResult { stdout })
+  expect_run(round_tank, log, CommandResult { stdout })
 }
 
 test "tests an hour apart give no use per day, and no average" with scenarios {
@@ -287,7 +259,7 @@ test "a minute after a complete change counts as just that minute" with scenario
     NO3: average use -1.999 mg/L per day
 
     """
-  expect_run(two_nutrients, log, CommandResult { stdout })
+  expect_run(round_tank, log, CommandResult { stdout })
 }
 
 test "a half goes away from zero, and no zero has a sign" with scenarios {
@@ -315,16 +287,8 @@ test "a half goes away from zero, and no zero has a sign" with scenarios {
     K: average use 0.001 mg/L per day
 
     """
-  expect_run(two_nutrients, log, CommandResult { stdout })
+  expect_run(round_tank, log, CommandResult { stdout })
 }
-
-const two_fertilizers = """
-  volume: 100 L
-  start: NO3 20 mg/L, K 10 mg/L
-  fertilizer Mix: NO3 100 mg/mL, K 50 mg/mL
-  fertilizer Potash Plus: K 50 mg/mL
-  water RO: pure
-  """
 
 test "a routine has a row for each time" with scenarios {
   log = """
@@ -341,7 +305,7 @@ test "a routine has a row for each time" with scenarios {
     2027-01-25 09:00     1  dose 2 mL Mix  28.000  14.000
 
     """
-  expect_run(two_fertilizers, log, CommandResult { stdout })
+  expect_run(round_tank, log, CommandResult { stdout })
 }
 
 test "two routines take turns, and end on or before their last dates" with scenarios {
@@ -361,7 +325,7 @@ test "two routines take turns, and end on or before their last dates" with scena
     2028-01-02 10:00     1  change 50% RO           5.000   5.500
 
     """
-  expect_run(two_fertilizers, log, CommandResult { stdout })
+  expect_run(round_tank, log, CommandResult { stdout })
 }
 
 test "a routine counts a leap day, and may happen just once" with scenarios {
@@ -381,7 +345,7 @@ test "a routine counts a leap day, and may happen just once" with scenarios {
     2028-03-01 23:59     1  top-up         21.000  10.500
 
     """
-  expect_run(two_fertilizers, log, CommandResult { stdout })
+  expect_run(round_tank, log, CommandResult { stdout })
 }
 
 test "a routine's dose takes its turn among the doses by its line's place" with scenarios {
@@ -402,7 +366,7 @@ test "a routine's dose takes its turn among the doses by its line's place" with 
     2027-01-08 09:00     2  dose 2 mL Potash Plus  24.000  15.000
 
     """
-  tank = "{two_fertilizers}\nfertilizer Max: NO3 100 mg/mL, K 50 mg/mL"
+  tank = "{round_tank}\nfertilizer Max: NO3 100 mg/mL, K 50 mg/mL"
   expect_run(tank, log, CommandResult { stdout })
 }
 
@@ -412,7 +376,7 @@ test "a double is refused, whatever is written between the two lines" with scena
     2027-01-04 09:00 every 2 days until 2027-01-08 dose 2 mL Potash Plus
     2027-01-06 09:00 dose 3 mL Mix
     """
-  expect_run(two_fertilizers, log, refused([
+  expect_run(round_tank, log, refused([
     `log:3: fertilizer "Mix" was already dosed at 2027-01-06 09:00, on line 1`,
   ]))
 }
@@ -447,7 +411,7 @@ test "every time counts toward the readings' figures" with scenarios {
     NO3: average use 1.000 mg/L per day
 
     """
-  expect_run(two_fertilizers, log, CommandResult { stdout })
+  expect_run(round_tank, log, CommandResult { stdout })
 }
 
 test "a routine's dose still follows a test and a change with its timestamp" with scenarios {
@@ -473,7 +437,7 @@ test "a routine's dose still follows a test and a change with its timestamp" wit
     2027-01-11 09:00     3  NO3         12.000    8.000  4.000        -
 
     """
-  expect_run(two_fertilizers, log, CommandResult { stdout })
+  expect_run(round_tank, log, CommandResult { stdout })
 }
 
 test "a routine that's a mistake is reported once, and no levels are shown" with scenarios {
@@ -481,7 +445,7 @@ test "a routine that's a mistake is reported once, and no levels are shown" with
     2027-01-04 09:00 every 7 days until 2027-01-04 dose 2 mL Mix
     2027-01-05 09:00 every 7 days until 2027-01-04 dose 2 mL Mix
     """
-  expect_run(two_fertilizers, backward, refused([
+  expect_run(round_tank, backward, refused([
     "log:2: 2027-01-04 is before the line's own date, 2027-01-05",
   ]))
 
@@ -489,17 +453,17 @@ test "a routine that's a mistake is reported once, and no levels are shown" with
     2027-01-01 08:00 every 1 day until 2029-09-26 top-up 1 L
     2027-01-01 09:00 every 1 day until 2029-09-27 dose 1 mL Mix
     """
-  expect_run(two_fertilizers, too_often, refused([
+  expect_run(round_tank, too_often, refused([
     "log:2: this would happen 1,001 times, and the limit is 1,000: is a year mistyped?",
   ]))
 
   unmeasured = "2027-01-03 09:00 every 7 days until 2027-01-31 test NO3 12 mg/L\n"
-  expect_run(two_fertilizers, unmeasured, refused([
+  expect_run(round_tank, unmeasured, refused([
     "log:1: a test can't repeat, since each reading has to be measured",
   ]))
 
   too_strong = "2027-01-01 09:00 every 1 day until 2027-01-31 dose 100000 mL Mix\n"
-  expect_run(two_fertilizers, too_strong, refused([
+  expect_run(round_tank, too_strong, refused([
     "log:1: impossible amount: this dose would take a level above 1000000 mg/L",
   ]))
 }

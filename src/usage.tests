@@ -1,6 +1,7 @@
 import ./events
 import ./setup
 
+// `rain` is a second pure water, since two changes at one timestamp with RO would be a double.
 const tank_file = """
   volume: 120 L
   start: NO3 10 mg/L, K 5 mg/L
