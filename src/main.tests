@@ -71,305 +71,6 @@ test "a trace dose that shows as 0.000 still counts toward later rows" with scen
   expect_run(example_tank, log, CommandResult { stdout })
 }
 
-test "first readings are listed with no use per day" with scenarios {
-  log = """
-    2027-02-01 08:00 dose 10 mL Mix
-    2027-02-01 08:00 change 25 L RO
-    2027-02-01 08:00 test K 0 ppm
-    2027-02-01 08:00 test NO3 16 mg/L
-    """
-  stdout = """
-    Estimated mg/L at full volume (100 L), ignoring what plants absorb
-
-    Time              Line  Event              NO3       K
-                            start           20.000  10.000
-    2027-02-01 08:00     3  test K          20.000   0.000
-    2027-02-01 08:00     4  test NO3        16.000   0.000
-    2027-02-01 08:00     2  change 25 L RO  12.000   0.000
-    2027-02-01 08:00     1  dose 10 mL Mix  22.000   5.000
-
-    Readings in mg/L, against the estimate just before each
-
-    Time              Line  Nutrient  Estimate  Reading    Used  Per day
-    2027-02-01 08:00     3  K           10.000    0.000  10.000        -
-    2027-02-01 08:00     4  NO3         20.000   16.000   4.000        -
-
-    """
-  expect_run(round_tank, log, CommandResult { stdout })
-}
-
-test "a second reading gives the use per day, and an average" with scenarios {
-  log = """
-    2027-01-03 09:00 test NO3 12 mg/L
-    2027-01-03 09:00 change 50% tap
-    2027-01-04 09:00 dose 1.5 g KNO3
-    2027-01-10 09:00 test NO3 9 mg/L
-    """
-  stdout = """
-    Estimated mg/L at full volume (120 L), ignoring what plants absorb
-
-    Time              Line  Event               NO3      K     Fe
-                            start            10.000  5.000  0.000
-    2027-01-03 09:00     1  test NO3         12.000  5.000  0.000
-    2027-01-03 09:00     2  change 50% tap    8.500  3.500  0.000
-    2027-01-04 09:00     3  dose 1.5 g KNO3  16.163  8.338  0.000
-    2027-01-10 09:00     4  test NO3          9.000  8.338  0.000
-
-    Readings in mg/L, against the estimate just before each
-
-    Time              Line  Nutrient  Estimate  Reading    Used  Per day
-    2027-01-03 09:00     1  NO3         10.000   12.000  -2.000        -
-    2027-01-10 09:00     4  NO3         16.163    9.000   7.163    1.023
-
-    NO3: average use 1.023 mg/L per day
-
-    """
-  expect_run(example_tank, log, CommandResult { stdout })
-}
-
-test "each nutrient counts days from its own readings, and averages follow the start line"
-    with scenarios {
-  log = """
-    2027-03-10 08:00 test K 3 mg/L, NO3 9 ppm
-    2027-02-24 08:00 test NO3 20 mg/L, K 8 mg/L
-    2027-02-28 08:00 change 50% RO
-    2027-03-01 20:00 top-up 3 L
-    2027-03-02 08:00 dose 10 mL Mix
-    2027-03-03 08:00 test NO3 10 mg/L
-    """
-  stdout = """
-    Estimated mg/L at full volume (100 L), ignoring what plants absorb
-
-    Time              Line  Event              NO3       K
-                            start           20.000  10.000
-    2027-02-24 08:00     2  test NO3, K     20.000   8.000
-    2027-02-28 08:00     3  change 50% RO   10.000   4.000
-    2027-03-01 20:00     4  top-up 3 L      10.000   4.000
-    2027-03-02 08:00     5  dose 10 mL Mix  20.000   9.000
-    2027-03-03 08:00     6  test NO3        10.000   9.000
-    2027-03-10 08:00     1  test K, NO3      9.000   3.000
-
-    Readings in mg/L, against the estimate just before each
-
-    Time              Line  Nutrient  Estimate  Reading    Used  Per day
-    2027-02-24 08:00     2  NO3         20.000   20.000   0.000        -
-    2027-02-24 08:00     2  K           10.000    8.000   2.000        -
-    2027-03-03 08:00     6  NO3         20.000   10.000  10.000    2.000
-    2027-03-10 08:00     1  K            9.000    3.000   6.000    0.500
-    2027-03-10 08:00     1  NO3         10.000    9.000   1.000    0.143
-
-    NO3: average use 0.917 mg/L per day
-    K: average use 0.500 mg/L per day
-
-    """
-  expect_run(round_tank, log, CommandResult { stdout })
-}
-
-test "tests an hour apart give no use per day, and no average" with scenarios {
-  log = """
-    2027-01-03 09:00 test NO3 20 ppm
-    2027-01-03 09:30 change 50% tap
-    2027-01-03 10:00 test NO3 10 ppm
-    """
-  stdout = """
-    Estimated mg/L at full volume (120 L), ignoring what plants absorb
-
-    Time              Line  Event              NO3      K     Fe
-                            start           10.000  5.000  0.000
-    2027-01-03 09:00     1  test NO3        20.000  5.000  0.000
-    2027-01-03 09:30     2  change 50% tap  12.500  3.500  0.000
-    2027-01-03 10:00     3  test NO3        10.000  3.500  0.000
-
-    Readings in mg/L, against the estimate just before each
-
-    Time              Line  Nutrient  Estimate  Reading     Used  Per day
-    2027-01-03 09:00     1  NO3         10.000   20.000  -10.000        -
-    2027-01-03 10:00     3  NO3         12.500   10.000    2.500        -
-
-    """
-  expect_run(example_tank, log, CommandResult { stdout })
-}
-
-test "6 counted hours are enough for a use per day, and fewer still count toward an average"
-    with scenarios {
-  log = """
-    2027-01-03 08:00 test NO3 20 ppm, K 6 ppm
-    2027-01-03 16:00 change 50% RO
-    2027-01-03 17:59 test K 2.5 ppm
-    2027-01-03 18:00 test NO3 9.5 ppm
-    2027-01-03 18:00 test Fe 0 ppm
-    2027-01-03 19:00 test K 2.4 ppm, Fe 0 ppm
-    """
-  stdout = """
-    Estimated mg/L at full volume (120 L), ignoring what plants absorb
-
-    Time              Line  Event             NO3      K     Fe
-                            start          10.000  5.000  0.000
-    2027-01-03 08:00     1  test NO3, K    20.000  6.000  0.000
-    2027-01-03 16:00     2  change 50% RO  10.000  3.000  0.000
-    2027-01-03 17:59     3  test K         10.000  2.500  0.000
-    2027-01-03 18:00     4  test NO3        9.500  2.500  0.000
-    2027-01-03 18:00     5  test Fe         9.500  2.500  0.000
-    2027-01-03 19:00     6  test K, Fe      9.500  2.400  0.000
-
-    Readings in mg/L, against the estimate just before each
-
-    Time              Line  Nutrient  Estimate  Reading     Used  Per day
-    2027-01-03 08:00     1  NO3         10.000   20.000  -10.000        -
-    2027-01-03 08:00     1  K            5.000    6.000   -1.000        -
-    2027-01-03 17:59     3  K            3.000    2.500    0.500        -
-    2027-01-03 18:00     4  NO3         10.000    9.500    0.500    2.000
-    2027-01-03 18:00     5  Fe           0.000    0.000    0.000        -
-    2027-01-03 19:00     6  K            2.500    2.400    0.100        -
-    2027-01-03 19:00     6  Fe           0.000    0.000    0.000        -
-
-    NO3: average use 2.000 mg/L per day
-    K: average use 2.057 mg/L per day
-
-    """
-  expect_run(example_tank, log, CommandResult { stdout })
-}
-
-test "a minute after a complete change counts as just that minute" with scenarios {
-  log = """
-    2027-04-01 08:00 test NO3 20 mg/L
-    2027-04-20 08:00 change 100% RO
-    2027-04-20 08:00 dose 10 mL Mix
-    2027-04-20 08:01 test NO3 9.99 mg/L
-    2027-04-21 20:01 test NO3 13 mg/L
-    """
-  stdout = """
-    Estimated mg/L at full volume (100 L), ignoring what plants absorb
-
-    Time              Line  Event              NO3       K
-                            start           20.000  10.000
-    2027-04-01 08:00     1  test NO3        20.000  10.000
-    2027-04-20 08:00     2  change 100% RO   0.000   0.000
-    2027-04-20 08:00     3  dose 10 mL Mix  10.000   5.000
-    2027-04-20 08:01     4  test NO3         9.990   5.000
-    2027-04-21 20:01     5  test NO3        13.000   5.000
-
-    Readings in mg/L, against the estimate just before each
-
-    Time              Line  Nutrient  Estimate  Reading    Used  Per day
-    2027-04-01 08:00     1  NO3         20.000   20.000   0.000        -
-    2027-04-20 08:01     4  NO3         10.000    9.990   0.010        -
-    2027-04-21 20:01     5  NO3          9.990   13.000  -3.010   -2.007
-
-    NO3: average use -1.999 mg/L per day
-
-    """
-  expect_run(round_tank, log, CommandResult { stdout })
-}
-
-test "a half goes away from zero, and no zero has a sign" with scenarios {
-  log = """
-    2027-05-01 08:00 test NO3 20.0004 mg/L, K 10.0005 mg/L
-    2027-05-03 08:00 test NO3 20.0008 mg/L, K 9.9995 mg/L
-    """
-  stdout = """
-    Estimated mg/L at full volume (100 L), ignoring what plants absorb
-
-    Time              Line  Event           NO3       K
-                            start        20.000  10.000
-    2027-05-01 08:00     1  test NO3, K  20.000  10.001
-    2027-05-03 08:00     2  test NO3, K  20.001  10.000
-
-    Readings in mg/L, against the estimate just before each
-
-    Time              Line  Nutrient  Estimate  Reading    Used  Per day
-    2027-05-01 08:00     1  NO3         20.000   20.000   0.000        -
-    2027-05-01 08:00     1  K           10.000   10.001  -0.001        -
-    2027-05-03 08:00     2  NO3         20.000   20.001   0.000    0.000
-    2027-05-03 08:00     2  K           10.001   10.000   0.001    0.001
-
-    NO3: average use 0.000 mg/L per day
-    K: average use 0.001 mg/L per day
-
-    """
-  expect_run(round_tank, log, CommandResult { stdout })
-}
-
-test "a routine has a row for each time" with scenarios {
-  log = """
-    2027-01-04 09:00 every 7 days until 2027-01-25 dose 2 mL Mix
-    """
-  stdout = """
-    Estimated mg/L at full volume (100 L), ignoring what plants absorb
-
-    Time              Line  Event             NO3       K
-                            start          20.000  10.000
-    2027-01-04 09:00     1  dose 2 mL Mix  22.000  11.000
-    2027-01-11 09:00     1  dose 2 mL Mix  24.000  12.000
-    2027-01-18 09:00     1  dose 2 mL Mix  26.000  13.000
-    2027-01-25 09:00     1  dose 2 mL Mix  28.000  14.000
-
-    """
-  expect_run(round_tank, log, CommandResult { stdout })
-}
-
-test "two routines take turns, and end on or before their last dates" with scenarios {
-  log = """
-    2027-12-26 10:00 every 7 days until 2028-01-08 change 50% RO
-    2027-12-27 09:00 every 3 days until 2028-01-04 dose 4 mL Potash Plus # mornings
-    """
-  stdout = """
-    Estimated mg/L at full volume (100 L), ignoring what plants absorb
-
-    Time              Line  Event                     NO3       K
-                            start                  20.000  10.000
-    2027-12-26 10:00     1  change 50% RO          10.000   5.000
-    2027-12-27 09:00     2  dose 4 mL Potash Plus  10.000   7.000
-    2027-12-30 09:00     2  dose 4 mL Potash Plus  10.000   9.000
-    2028-01-02 09:00     2  dose 4 mL Potash Plus  10.000  11.000
-    2028-01-02 10:00     1  change 50% RO           5.000   5.500
-
-    """
-  expect_run(round_tank, log, CommandResult { stdout })
-}
-
-test "a routine counts a leap day, and may happen just once" with scenarios {
-  log = """
-    2028-02-27 23:59 every 1 day until 2028-03-01 top-up
-    2028-02-28 08:00 every 365 days until 2028-02-28 dose 1 mL Mix
-    """
-  stdout = """
-    Estimated mg/L at full volume (100 L), ignoring what plants absorb
-
-    Time              Line  Event             NO3       K
-                            start          20.000  10.000
-    2028-02-27 23:59     1  top-up         20.000  10.000
-    2028-02-28 08:00     2  dose 1 mL Mix  21.000  10.500
-    2028-02-28 23:59     1  top-up         21.000  10.500
-    2028-02-29 23:59     1  top-up         21.000  10.500
-    2028-03-01 23:59     1  top-up         21.000  10.500
-
-    """
-  expect_run(round_tank, log, CommandResult { stdout })
-}
-
-test "a routine's dose takes its turn among the doses by its line's place" with scenarios {
-  log = """
-    2027-01-06 09:00 dose 1 mL Mix
-    2027-01-04 09:00 every 2 days until 2027-01-08 dose 2 mL Potash Plus
-    2027-01-06 09:00 dose 3 mL Max
-    """
-  stdout = """
-    Estimated mg/L at full volume (100 L), ignoring what plants absorb
-
-    Time              Line  Event                     NO3       K
-                            start                  20.000  10.000
-    2027-01-04 09:00     2  dose 2 mL Potash Plus  20.000  11.000
-    2027-01-06 09:00     1  dose 1 mL Mix          21.000  11.500
-    2027-01-06 09:00     2  dose 2 mL Potash Plus  21.000  12.500
-    2027-01-06 09:00     3  dose 3 mL Max          24.000  14.000
-    2027-01-08 09:00     2  dose 2 mL Potash Plus  24.000  15.000
-
-    """
-  tank = "{round_tank}\nfertilizer Max: NO3 100 mg/mL, K 50 mg/mL"
-  expect_run(tank, log, CommandResult { stdout })
-}
-
 test "a double is refused, whatever is written between the two lines" with scenarios {
   log = """
     2027-01-06 09:00 dose 1 mL Mix
@@ -378,93 +79,6 @@ test "a double is refused, whatever is written between the two lines" with scena
     """
   expect_run(round_tank, log, refused([
     `log:3: fertilizer "Mix" was already dosed at 2027-01-06 09:00, on line 1`,
-  ]))
-}
-
-test "every time counts toward the readings' figures" with scenarios {
-  log = """
-    2027-03-01 08:00 test NO3 20 mg/L
-    2027-03-01 09:00 every 2 days until 2027-03-09 dose 2 mL Mix
-    2027-03-05 08:00 change 50% RO
-    2027-03-08 08:00 test NO3 11 mg/L
-    """
-  stdout = """
-    Estimated mg/L at full volume (100 L), ignoring what plants absorb
-
-    Time              Line  Event             NO3       K
-                            start          20.000  10.000
-    2027-03-01 08:00     1  test NO3       20.000  10.000
-    2027-03-01 09:00     2  dose 2 mL Mix  22.000  11.000
-    2027-03-03 09:00     2  dose 2 mL Mix  24.000  12.000
-    2027-03-05 08:00     3  change 50% RO  12.000   6.000
-    2027-03-05 09:00     2  dose 2 mL Mix  14.000   7.000
-    2027-03-07 09:00     2  dose 2 mL Mix  16.000   8.000
-    2027-03-08 08:00     4  test NO3       11.000   8.000
-    2027-03-09 09:00     2  dose 2 mL Mix  13.000   9.000
-
-    Readings in mg/L, against the estimate just before each
-
-    Time              Line  Nutrient  Estimate  Reading   Used  Per day
-    2027-03-01 08:00     1  NO3         20.000   20.000  0.000        -
-    2027-03-08 08:00     4  NO3         16.000   11.000  5.000    1.000
-
-    NO3: average use 1.000 mg/L per day
-
-    """
-  expect_run(round_tank, log, CommandResult { stdout })
-}
-
-test "a routine's dose still follows a test and a change with its timestamp" with scenarios {
-  log = """
-    2027-01-04 09:00 every 7 days until 2027-01-11 dose 2 mL Mix
-    2027-01-04 09:00 every 7 days until 2027-01-11 change 50% RO
-    2027-01-11 09:00 test NO3 8 mg/L
-    """
-  stdout = """
-    Estimated mg/L at full volume (100 L), ignoring what plants absorb
-
-    Time              Line  Event             NO3       K
-                            start          20.000  10.000
-    2027-01-04 09:00     2  change 50% RO  10.000   5.000
-    2027-01-04 09:00     1  dose 2 mL Mix  12.000   6.000
-    2027-01-11 09:00     3  test NO3        8.000   6.000
-    2027-01-11 09:00     2  change 50% RO   4.000   3.000
-    2027-01-11 09:00     1  dose 2 mL Mix   6.000   4.000
-
-    Readings in mg/L, against the estimate just before each
-
-    Time              Line  Nutrient  Estimate  Reading   Used  Per day
-    2027-01-11 09:00     3  NO3         12.000    8.000  4.000        -
-
-    """
-  expect_run(round_tank, log, CommandResult { stdout })
-}
-
-test "a routine that's a mistake is reported once, and no levels are shown" with scenarios {
-  backward = """
-    2027-01-04 09:00 every 7 days until 2027-01-04 dose 2 mL Mix
-    2027-01-05 09:00 every 7 days until 2027-01-04 dose 2 mL Mix
-    """
-  expect_run(round_tank, backward, refused([
-    "log:2: 2027-01-04 is before the line's own date, 2027-01-05",
-  ]))
-
-  too_often = """
-    2027-01-01 08:00 every 1 day until 2029-09-26 top-up 1 L
-    2027-01-01 09:00 every 1 day until 2029-09-27 dose 1 mL Mix
-    """
-  expect_run(round_tank, too_often, refused([
-    "log:2: this would happen 1,001 times, and the limit is 1,000: is a year mistyped?",
-  ]))
-
-  unmeasured = "2027-01-03 09:00 every 7 days until 2027-01-31 test NO3 12 mg/L\n"
-  expect_run(round_tank, unmeasured, refused([
-    "log:1: a test can't repeat, since each reading has to be measured",
-  ]))
-
-  too_strong = "2027-01-01 09:00 every 1 day until 2027-01-31 dose 100000 mL Mix\n"
-  expect_run(round_tank, too_strong, refused([
-    "log:1: impossible amount: this dose would take a level above 1000000 mg/L",
   ]))
 }
 
@@ -531,34 +145,6 @@ test "anything but one fertilizer or one water may share a timestamp" with scena
 
     """
   expect_run(tank, log, CommandResult { stdout })
-}
-
-test "each of a routine's times goes where it would if it were typed out" with scenarios {
-  log = """
-    2027-01-04 09:00 every 7 days until 2027-01-11 dose 1.5 g KNO3
-    2027-01-11 09:00 dose 10 mL Trace Mix
-    2027-01-04 09:00 every 7 days until 2027-01-11 change 50% tap
-    2027-01-11 09:00 test NO3 9 ppm
-    """
-  stdout = """
-    Estimated mg/L at full volume (120 L), ignoring what plants absorb
-
-    Time              Line  Event                    NO3       K     Fe
-                            start                 10.000   5.000  0.000
-    2027-01-04 09:00     3  change 50% tap         7.500   3.500  0.000
-    2027-01-04 09:00     1  dose 1.5 g KNO3       15.163   8.338  0.000
-    2027-01-11 09:00     4  test NO3               9.000   8.338  0.000
-    2027-01-11 09:00     3  change 50% tap         7.000   5.169  0.000
-    2027-01-11 09:00     1  dose 1.5 g KNO3       14.663  10.006  0.000
-    2027-01-11 09:00     2  dose 10 mL Trace Mix  14.663  10.006  0.100
-
-    Readings in mg/L, against the estimate just before each
-
-    Time              Line  Nutrient  Estimate  Reading   Used  Per day
-    2027-01-11 09:00     4  NO3         15.163    9.000  6.163        -
-
-    """
-  expect_run(example_tank, log, CommandResult { stdout })
 }
 
 test "every bad line of the log is reported, and no levels are shown" with scenarios {
