@@ -1,23 +1,7 @@
-fn events_in(log: Str) -> List<Event> {
-  read(log, setup.read("""
-    volume: 100 L
-    start: NO3 10 mg/L, K 0 mg/L
-    fertilizer KNO3: NO3 613 mg/g, K 387 mg/g
-    fertilizer Potash Plus: K 50 mg/mL
-    water tap: NO3 5 mg/L
-    """))
-}
+import ./helpers { events_in, problems_in_log }
 
-// Returns each problem's line and message, or nothing if the log is accepted.
-fn problems_in(log: Str) -> Text {
-  _ = events_in(log) catch e {
-    return e.problems.map(problem => "{problem.line_number else 0}: {problem.message}").join("\n")
-  }
-
-  ""
-}
-
-fn problem_with(description: Str) -> Text { problems_in("2027-01-04 09:00 {description}") }
+// Returns the problem with a log of one line, or "" if it has none.
+fn problem_with(words: Str) -> Text { problems_in_log("2027-01-04 09:00 {words}").join("\n") }
 
 test "each kind of event is read" {
   events = events_in("""
@@ -107,40 +91,41 @@ test "a reading is from 0 to 1,000,000 mg/L, and has its unit" {
 }
 
 test "each later line that reads a nutrient again at one timestamp is reported" {
-  expect problems_in("""
+  expect problems_in_log("""
     2027-01-04 09:00 test NO3 12 mg/L
     2027-01-04 09:01 test NO3 12 mg/L, K 1 ppm
     2027-01-04 09:00 test K 4 mg/L, NO3 12 mg/L
     2027-01-04 09:00 test NO3 3 ppm
     2027-01-04 09:00 test K 5 ppm, NO3 1 ppm
     """)
-    == """
-      3: NO3 was already read at this time, on line 1
-      4: NO3 was already read at this time, on line 1
-      5: K was already read at this time, on line 3
-      """
+    == [
+      "3: NO3 was already read at this time, on line 1",
+      "4: NO3 was already read at this time, on line 1",
+      "5: K was already read at this time, on line 3",
+    ]
 }
 
 test "two tests at one timestamp may read different nutrients" {
-  expect problems_in("2027-01-04 09:00 test K 1 ppm\n2027-01-04 09:00 test NO3 1 ppm") == ""
+  expect problems_in_log("2027-01-04 09:00 test K 1 ppm\n2027-01-04 09:00 test NO3 1 ppm")
+    .is_empty()
 }
 
 test "a double reading is reported along with the other mistakes, in their order" {
-  expect problems_in("""
+  expect problems_in_log("""
     2027-01-04 09:00 test K 1 ppm, NO3 -1 ppm
     2027-01-04 09:00 test K 1 ppm
     2027-01-04 09:00 test K 1 ppm
     2027-01-04 09:00 change 5% rain
     """)
-    == """
-      1: impossible amount -1 ppm: a level is from 0 to 1000000 ppm
-      3: K was already read at this time, on line 2
-      4: unknown water "rain" (the tank file has tap)
-      """
+    == [
+      "1: impossible amount -1 ppm: a level is from 0 to 1000000 ppm",
+      "3: K was already read at this time, on line 2",
+      `4: unknown water "rain" (the tank file has tap)`,
+    ]
 }
 
 test "a double is reported along with the other mistakes, and counts for the lines after it" {
-  expect problems_in("""
+  expect problems_in_log("""
     2027-01-18 09:00 dose 1 g KNO3
     2027-01-11 09:00 dose 1 mL KNO3
     2027-01-11 09:00 dose 1 g KNO3
@@ -148,24 +133,24 @@ test "a double is reported along with the other mistakes, and counts for the lin
     2027-01-25 09:00 dose 1 g KNO3
     2027-01-18 09:00 dose 1 g KNO3
     """)
-    == """
-      2: "KNO3" is dosed in g, not in mL
-      4: fertilizer "KNO3" was already dosed at 2027-01-11 09:00, on line 3
-      5: fertilizer "KNO3" was already dosed at 2027-01-25 09:00, on line 4
-      6: fertilizer "KNO3" was already dosed at 2027-01-18 09:00, on line 1
-      """
+    == [
+      `2: "KNO3" is dosed in g, not in mL`,
+      `4: fertilizer "KNO3" was already dosed at 2027-01-11 09:00, on line 3`,
+      `5: fertilizer "KNO3" was already dosed at 2027-01-25 09:00, on line 4`,
+      `6: fertilizer "KNO3" was already dosed at 2027-01-18 09:00, on line 1`,
+    ]
 }
 
 test "a timestamp has a real date and a time" {
-  expect problems_in("0000-01-01 00:00 top-up\n9999-12-31 23:59 top-up") == ""
+  expect problems_in_log("0000-01-01 00:00 top-up\n9999-12-31 23:59 top-up").is_empty()
   for date in ["2027-02-29", "4/1/2027", "2027-01-04T09:00"] {
-    expect problems_in("{date} 09:00 top-up")
-      == "1: expected a real date as YYYY-MM-DD, but found \"{date}\""
+    expect problems_in_log("{date} 09:00 top-up")
+      == ["1: expected a real date as YYYY-MM-DD, but found \"{date}\""]
   }
 
   for clock in ["", "24:00", "09:60", "9:00", "09:00:30"] {
-    expect problems_in("2027-01-04 {clock} top-up")
-      == "1: expected a time from 00:00 to 23:59 after the date"
+    expect problems_in_log("2027-01-04 {clock} top-up")
+      == ["1: expected a time from 00:00 to 23:59 after the date"]
   }
 }
 
@@ -229,8 +214,8 @@ test "a line may happen 1,000 times, and no more" {
     each((1, "2029-09-26", "2029-09-27"), (7, "2046-03-01", "2046-03-02"))
   line = "2027-01-01 08:00 every {days} days until"
   expect events_in("{line} {last_allowed} top-up").size == 1000
-  expect problems_in("{line} {too_late} top-up")
-    == "1: this would happen 1,001 times, and the limit is 1,000: is a year mistyped?"
+  expect problems_in_log("{line} {too_late} top-up")
+    == ["1: this would happen 1,001 times, and the limit is 1,000: is a year mistyped?"]
 }
 
 test "only a dose, a change or a top-up can be a routine" {
@@ -243,19 +228,19 @@ test "only a dose, a change or a top-up can be a routine" {
 }
 
 test "a routine is reported just once, however much is wrong with it" {
-  expect problems_in("""
+  expect problems_in_log("""
     2027-01-04 09:00 every 1 day until 2027-03-01 change 5% rain
     2027-01-04 09:00 every 1 day until 2027-03-01 dose 0 g KNO3
     0000-01-01 09:00 every 1 day until 9999-12-31 change 0% rain
     2027-01-04 09:00 every 1 day until 2027-03-01 test K 1 ppm
     2027-01-04 09:00 test K 1 ppm
     """)
-    == """
-      1: unknown water "rain" (the tank file has tap)
-      2: impossible amount 0 g: it has to be more than 0
-      3: this would happen 3,652,425 times, and the limit is 1,000: is a year mistyped?
-      4: a test can't repeat, since each reading has to be measured
-      """
+    == [
+      `1: unknown water "rain" (the tank file has tap)`,
+      "2: impossible amount 0 g: it has to be more than 0",
+      "3: this would happen 3,652,425 times, and the limit is 1,000: is a year mistyped?",
+      "4: a test can't repeat, since each reading has to be measured",
+    ]
 }
 
 // The fertilizers have the same contents, as do the waters, and one of each is called "A".

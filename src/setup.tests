@@ -1,15 +1,6 @@
+import ./helpers { problems_in_tank }
+
 const basics = "volume: 100 L\nstart: NO3 10 mg/L, K 0.5 ppm\n"
-
-fn problems_in(text: Str) -> List<Text> {
-  _ = read(text) catch e {
-    return e.problems.map(problem => match problem.line_number {
-      some(number) => "{number}: {problem.message}"
-      none => problem.message
-    })
-  }
-
-  []
-}
 
 test "contents follow the start line's order, with zero for what isn't listed" {
   setup = read("""
@@ -32,12 +23,12 @@ test "contents follow the start line's order, with zero for what isn't listed" {
 }
 
 test "the volume and the starting levels are required" {
-  expect problems_in("start: K 0 ppm") == [`needs a line like "volume: 120 L"`]
-  expect problems_in("volume: 1 L") == [`needs a line like "start: NO3 10 mg/L, PO4 0 mg/L"`]
+  expect problems_in_tank("start: K 0 ppm") == [`needs a line like "volume: 120 L"`]
+  expect problems_in_tank("volume: 1 L") == [`needs a line like "start: NO3 10 mg/L, PO4 0 mg/L"`]
 }
 
 test "impossible amounts are reported with their lines" {
-  expect problems_in("""
+  expect problems_in_tank("""
     volume: 0 L
     start: NO3 -1 ppm
     water brine: K 1000000.000001 mg/L
@@ -59,28 +50,30 @@ test "impossible amounts are reported with their lines" {
 
 test "a misspelled nutrient is reported" {
   line = each("fertilizer a: N03 1 mg/g", "water a: N03 1 ppm")
-  expect problems_in(basics + line) == [`3: unknown nutrient "N03" (the start line has NO3, K)`]
+  expect problems_in_tank(basics + line)
+    == [`3: unknown nutrient "N03" (the start line has NO3, K)`]
 }
 
 test "nothing can be given twice" {
-  expect problems_in(basics + "water a: K 1 ppm, K 2 ppm") == ["3: K is listed twice"]
-  expect problems_in(basics + "water a: K 1 ppm, K 1 ppm") == ["3: K is listed twice"]
-  expect problems_in(basics + basics)
+  expect problems_in_tank(basics + "water a: K 1 ppm, K 2 ppm") == ["3: K is listed twice"]
+  expect problems_in_tank(basics + "water a: K 1 ppm, K 1 ppm") == ["3: K is listed twice"]
+  expect problems_in_tank(basics + basics)
     == ["3: the volume is given twice", "4: the start line is given twice"]
-  expect problems_in(basics + "water a: pure\nfertilizer a: K 1 mg/g\n".repeat(2))
+  expect problems_in_tank(basics + "water a: pure\nfertilizer a: K 1 mg/g\n".repeat(2))
     == [`5: water "a" is given twice`, `6: fertilizer "a" is given twice`]
 }
 
 test "a fertilizer can't be both a liquid and a powder" {
-  expect problems_in(basics + "fertilizer a: K 1 mg/g, NO3 1 mg/mL")
+  expect problems_in_tank(basics + "fertilizer a: K 1 mg/g, NO3 1 mg/mL")
     == ["3: a fertilizer is either a liquid (mg/mL) or a powder (mg/g)"]
 }
 
 test "a malformed line is reported" {
-  expect problems_in(basics + each("volume 5 L", "water: pure", "start now: K 1 ppm", "fish: 3"))
-    == [`3: expected "volume:", "start:", "fertilizer NAME:" or "water NAME:"`]
-  expect problems_in(basics + each("water a:", "water a: K", "water a: K 1 ppm,"))
+  expect problems_in_tank(
+    basics + each("volume 5 L", "water: pure", "start now: K 1 ppm", "fish: 3")
+  ) == [`3: expected "volume:", "start:", "fertilizer NAME:" or "water NAME:"`]
+  expect problems_in_tank(basics + each("water a:", "water a: K", "water a: K 1 ppm,"))
     == [`3: expected a nutrient and its amount, like "NO3 10 mg/L"`]
-  expect problems_in(basics + "water a: K 1,5 ppm")
+  expect problems_in_tank(basics + "water a: K 1,5 ppm")
     == ["3: expected mg/L or ppm after 1, but found nothing"]
 }
