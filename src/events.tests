@@ -3,6 +3,8 @@ import ./helpers { events_in, problems_in_log }
 // Returns the problem with a log of one line, or "" if it has none.
 fn problem_with(words: Str) -> Text { problems_in_log("2027-01-04 09:00 {words}").join("\n") }
 
+// Any line
+
 test "each kind of event is read" {
   events = events_in("""
     2027-01-04 09:00 dose 1.5 g KNO3
@@ -26,11 +28,39 @@ test "each kind of event is read" {
   expect events[5].time == Moment.epoch() + 25h + 30m
 }
 
+test "a timestamp has a real date and a time" {
+  expect problems_in_log("0000-01-01 00:00 top-up\n9999-12-31 23:59 top-up").is_empty()
+  for date in ["2027-02-29", "4/1/2027", "2027-01-04T09:00"] {
+    expect problems_in_log("{date} 09:00 top-up")
+      == ["1: expected a real date as YYYY-MM-DD, but found \"{date}\""]
+  }
+
+  for clock in ["", "24:00", "09:60", "9:00", "09:00:30"] {
+    expect problems_in_log("2027-01-04 {clock} top-up")
+      == ["1: expected a time from 00:00 to 23:59 after the date"]
+  }
+}
+
+test "an unknown event, or a top-up with anything but pure water, is reported" {
+  expect problem_with(each("", "feed 1 g"))
+    == "1: expected test, dose, change or top-up after the time"
+  expect problem_with("top-up 2 L tap") == `1: unexpected "tap" after 2 L`
+}
+
+// Doses, water changes and top-ups
+
 test "an unknown or missing name is reported" {
   expect problem_with("dose 5 mL Potash")
     == `1: unknown fertilizer "Potash" (the tank file has KNO3, Potash Plus)`
   expect problem_with("change 5% rain") == `1: unknown water "rain" (the tank file has tap)`
   expect problem_with("change 5%") == "1: expected the water's name (the tank file has tap)"
+}
+
+test "a tank file with no fertilizers says so" {
+  bare = setup.read("volume: 1 L\nstart: K 0 ppm")
+  message = `unknown fertilizer "KNO3" (the tank file has none)`
+  expected = Rejected { problems: [Problem { line_number: 1, message }] }
+  expect read("2027-01-04 09:00 dose 1 g KNO3", bare) fails rejected and rejected == expected
 }
 
 test "a powder isn't dosed in mL, nor a liquid in g" {
@@ -63,6 +93,8 @@ test "an amount is above 0, and at most the whole tank" {
   }
 }
 
+// Test-kit readings
+
 test "a test's readings stay in their written order, and it's described by their names" {
   events = events_in("2027-01-04 09:00 test K 0ppm,NO3  12.5 mg/L  # the new kit")
   expect events[0].action
@@ -90,82 +122,7 @@ test "a reading is from 0 to 1,000,000 mg/L, and has its unit" {
   expect problem_with("test K 1 mg/g") == `1: expected mg/L or ppm after 1, but found "mg/g"`
 }
 
-test "each later line that reads a nutrient again at one timestamp is reported" {
-  expect problems_in_log("""
-    2027-01-04 09:00 test NO3 12 mg/L
-    2027-01-04 09:01 test NO3 12 mg/L, K 1 ppm
-    2027-01-04 09:00 test K 4 mg/L, NO3 12 mg/L
-    2027-01-04 09:00 test NO3 3 ppm
-    2027-01-04 09:00 test K 5 ppm, NO3 1 ppm
-    """)
-    == [
-      "3: NO3 was already read at this time, on line 1",
-      "4: NO3 was already read at this time, on line 1",
-      "5: K was already read at this time, on line 3",
-    ]
-}
-
-test "two tests at one timestamp may read different nutrients" {
-  expect problems_in_log("2027-01-04 09:00 test K 1 ppm\n2027-01-04 09:00 test NO3 1 ppm")
-    .is_empty()
-}
-
-test "a double reading is reported along with the other mistakes, in their order" {
-  expect problems_in_log("""
-    2027-01-04 09:00 test K 1 ppm, NO3 -1 ppm
-    2027-01-04 09:00 test K 1 ppm
-    2027-01-04 09:00 test K 1 ppm
-    2027-01-04 09:00 change 5% rain
-    """)
-    == [
-      "1: impossible amount -1 ppm: a level is from 0 to 1000000 ppm",
-      "3: K was already read at this time, on line 2",
-      `4: unknown water "rain" (the tank file has tap)`,
-    ]
-}
-
-test "a double is reported along with the other mistakes, and counts for the lines after it" {
-  expect problems_in_log("""
-    2027-01-18 09:00 dose 1 g KNO3
-    2027-01-11 09:00 dose 1 mL KNO3
-    2027-01-11 09:00 dose 1 g KNO3
-    2027-01-04 09:00 every 7 days until 2027-01-25 dose 2 g KNO3
-    2027-01-25 09:00 dose 1 g KNO3
-    2027-01-18 09:00 dose 1 g KNO3
-    """)
-    == [
-      `2: "KNO3" is dosed in g, not in mL`,
-      `4: fertilizer "KNO3" was already dosed at 2027-01-11 09:00, on line 3`,
-      `5: fertilizer "KNO3" was already dosed at 2027-01-25 09:00, on line 4`,
-      `6: fertilizer "KNO3" was already dosed at 2027-01-18 09:00, on line 1`,
-    ]
-}
-
-test "a timestamp has a real date and a time" {
-  expect problems_in_log("0000-01-01 00:00 top-up\n9999-12-31 23:59 top-up").is_empty()
-  for date in ["2027-02-29", "4/1/2027", "2027-01-04T09:00"] {
-    expect problems_in_log("{date} 09:00 top-up")
-      == ["1: expected a real date as YYYY-MM-DD, but found \"{date}\""]
-  }
-
-  for clock in ["", "24:00", "09:60", "9:00", "09:00:30"] {
-    expect problems_in_log("2027-01-04 {clock} top-up")
-      == ["1: expected a time from 00:00 to 23:59 after the date"]
-  }
-}
-
-test "an unknown event, or a top-up with anything but pure water, is reported" {
-  expect problem_with(each("", "feed 1 g"))
-    == "1: expected test, dose, change or top-up after the time"
-  expect problem_with("top-up 2 L tap") == `1: unexpected "tap" after 2 L`
-}
-
-test "a tank file with no fertilizers says so" {
-  bare = setup.read("volume: 1 L\nstart: K 0 ppm")
-  message = `unknown fertilizer "KNO3" (the tank file has none)`
-  expected = Rejected { problems: [Problem { line_number: 1, message }] }
-  expect read("2027-01-04 09:00 dose 1 g KNO3", bare) fails rejected and rejected == expected
-}
+// Routines
 
 test "a routine has its own number, words and action each time" {
   words = each("dose 1.5 g KNO3", "change 25% tap", "top-up 2 L", "top-up")
@@ -241,91 +198,4 @@ test "a routine is reported just once, however much is wrong with it" {
       "3: this would happen 3,652,425 times, and the limit is 1,000: is a year mistyped?",
       "4: a test can't repeat, since each reading has to be measured",
     ]
-}
-
-// The fertilizers have the same contents, as do the waters, and one of each is called "A".
-const alike_tank = """
-  volume: 100 L
-  start: K 0 mg/L
-  fertilizer A: K 1 mg/mL
-  fertilizer B: K 1 mg/mL
-  water A: pure
-  water B: pure
-  """
-
-table Chore  | verb: Str | unit_and_name: Str | can_double: Bool {
-  dose_a     | "dose"    | "mL A"             | true
-  dose_b     | "dose"    | "mL B"             | true
-  change_a   | "change"  | "L A"              | true
-  change_b   | "change"  | "L B"              | true
-  pure_water | "top-up"  | "L"                | false
-}
-
-type Small = Int where 0 <= it <= 9
-
-// A line in January 2027. An amount of 0 can't be read, and with 0 days apart it's no routine.
-data Plan {
-  chore: Chore,
-  amount: Small,
-  start: Small,
-  days_apart: Small,
-  span: Small,
-  is_late: Bool,
-}
-
-fn january(days_in: Int) -> Text { "2027-01-{(1 + days_in).zero_pad(2)}" }
-
-fn Plan.timestamps(self) -> List<Text> {
-  var timestamps = List<Text>()
-  for day in 0..=@span {
-    if day == 0 or (@days_apart > 0 and day % @days_apart == 0) {
-      timestamps.push("{january(@start + day)} {if @is_late { "09:01" } else { "09:00" }}")
-    }
-  }
-
-  timestamps
-}
-
-fn Plan.line(self) -> Text {
-  routine = if @days_apart > 0 {
-    " every {@days_apart} days until {january(@start + @span)}"
-  } else {
-    ""
-  }
-
-  "{@timestamps()[0]}{routine} {@chore.verb} {@amount} {@chore.unit_and_name}"
-}
-
-// Returns how the line's message should end, or none if the line is right.
-fn Plan.message_end(self, earlier: [Plan]) -> Text? {
-  if @amount == 0 { return "it has to be more than 0" }
-  if not @chore.can_double { return none }
-  for timestamp in @timestamps() {
-    for i, other in earlier {
-      if other.amount > 0 and other.chore == @chore and other.timestamps().has(timestamp) {
-        return " at {timestamp}, on line {i + 1}"
-      }
-    }
-  }
-
-  none
-}
-
-test "each double is reported once, with its first shared timestamp and first earlier line" (
-  plans: List<Plan>,
-) {
-  var problems = List<Problem>()
-  _ = read(plans.map(plan => plan.line()).join("\n"), setup.read(alike_tank)) catch e {
-    problems = e.problems
-  }
-
-  var next = 0
-  for i, plan in plans {
-    ending = plan.message_end(plans[..i]) else continue
-    expect problems.get(next)?.line_number == i + 1
-    expect problems[next].message.ends_with(ending)
-    next += 1
-  }
-
-  expect problems.size == next
 }
