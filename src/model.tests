@@ -133,38 +133,53 @@ data Routine { days_apart: Days, last_day: Days } where days_apart > 0
 
 data Entry { when: When, step: Step, routine: Routine? = none }
 
-// The minutes at which each fertilizer has been dosed, and each water used.
-type Supplied = Set<(Text, Int)>
+// Each nutrient that has been read, fertilizer that has been dosed and water that has been used,
+// with the minute of each time.
+type Seen = Set<(Text, Int)>
 
-// Says whether the entry has a fertilizer or a water at a minute when `supplied` does, and adds it.
-fn is_double(entry: Entry, tank: Tank, edit supplied: Supplied) -> Bool {
-  supply = match entry.step {
+// The rule on doubles. Says whether `seen` has the subject at one of the entry's minutes, and adds
+// it at all of them.
+fn is_double(subject: Str, entry: Entry, edit seen: Seen) -> Bool {
+  var is_shared = false
+  for turn in turns_of([entry]) {
+    if not seen.add((subject, turn.minute)) { is_shared = true }
+  }
+
+  is_shared
+}
+
+fn is_double_dose_or_change(entry: Entry, tank: Tank, edit seen: Seen) -> Bool {
+  subject = match entry.step {
     :dose(_, choice) => "fertilizer {choice % tank.fertilizers.size}"
     :percent_change(_, choice) | :liter_change(_, choice) => "water {choice % tank.waters.size}"
     :top_up(_) | :test(_) => return false
   }
 
-  turns = turns_of([entry])
-  is_shared = turns.any(turn => supplied.has((supply, turn.minute)))
-  for turn in turns { supplied.add((supply, turn.minute)) }
-  is_shared
+  is_double(subject, entry, edit seen)
+}
+
+// Returns the readings of tracked nutrients that aren't doubles.
+fn new_readings(contents: Contents, when: When, tank: Tank, edit seen: Seen) -> Contents {
+  entry = Entry { when, step: :test(contents) }
+  var readings = Contents()
+  for nutrient, figure in contents {
+    if tank.start.has(nutrient) and not is_double("nutrient {nutrient.symbol}", entry, edit seen) {
+      readings[nutrient] = figure
+    }
+  }
+
+  readings
 }
 
 // Leaves out doubles, the readings that would be mistakes, any test that then has none, and a
 // test's routine.
 fn without_mistakes(entries: [Entry], tank: Tank) -> List<Entry> {
-  var kept = List<Entry>(), seen = Set<(When, Nutrient)>(), supplied = Supplied()
+  var kept = List<Entry>(), seen = Seen()
   for entry in entries {
     if entry.step is :test(contents) {
-      var readings = Contents()
-      for nutrient, figure in contents {
-        if tank.start.has(nutrient) and seen.add((entry.when, nutrient)) {
-          readings[nutrient] = figure
-        }
-      }
-
+      readings = new_readings(contents, entry.when, tank, edit seen)
       if not readings.is_empty() { kept.push(Entry { when: entry.when, step: :test(readings) }) }
-    } else if not is_double(entry, tank, edit supplied) {
+    } else if not is_double_dose_or_change(entry, tank, edit seen) {
       kept.push(entry)
     }
   }
@@ -435,24 +450,22 @@ fn Slip.line(self, tank: Tank) -> Text {
   }
 }
 
-// The test is a routine, or lists no tracked nutrient, or one that's in `seen` for its timestamp.
-fn is_bad_test(entry: Entry, tank: Tank, edit seen: Set<(When, Nutrient)>) -> Bool {
+// The test is a routine, lists no tracked nutrient, or has a reading that's a double.
+fn is_bad_test(entry: Entry, tank: Tank, edit seen: Seen) -> Bool {
   :test(contents) = entry.step else return false
   if entry.routine is not none { return true }
-  listed = contents.keys().filter(nutrient => tank.start.has(nutrient))
-  is_read_twice = listed.any(nutrient => seen.has((entry.when, nutrient)))
-  for nutrient in listed { seen.add((entry.when, nutrient)) }
-  listed.is_empty() or is_read_twice
+  listed = contents.count((nutrient, _) => tank.start.has(nutrient))
+  listed == 0 or new_readings(contents, entry.when, tank, edit seen).size < listed
 }
 
 type AnyLine = good(Entry) | bad(Slip) | blank | comment
 
 test "exactly the bad lines are reported" (tank: Tank, lines: List<AnyLine>) with scenarios {
-  var log = List<Text>(), places = List<Text>(), seen = Set<(When, Nutrient)>()
-  var supplied = Supplied()
+  var log = List<Text>(), places = List<Text>(), seen = Seen()
   for i, line in lines {
     is_mistake = match line {
-      :good(entry) => is_bad_test(entry, tank, edit seen) or is_double(entry, tank, edit supplied)
+      :good(entry) =>
+        is_bad_test(entry, tank, edit seen) or is_double_dose_or_change(entry, tank, edit seen)
       :bad(_) => true
       :blank | :comment => false
     }
