@@ -4,6 +4,8 @@ import random
 import server/scenarios { CommandResult, run_command }
 import ./main
 
+// Generated tanks and logs
+
 // With so few timestamps, many events share one. A routine from `morning` can land on `week_later`.
 // `dawn` is 6 hours after one of them, and a minute more or less after two others.
 table When      | year: Int | month: Int | day: Int | clock: Str | minute: Int {
@@ -133,6 +135,46 @@ data Routine { days_apart: Days, last_day: Days } where days_apart > 0
 
 data Entry { when: When, step: Step, routine: Routine? = none }
 
+// Returns the step's g, mL, % or L, in millionths.
+fn Step.amount(self, tank: Tank) -> Int {
+  match self {
+    :percent_change(figure, _) => figure.millionths(100 * million)
+    :dose(figure, _) | :liter_change(figure, _) | :top_up(figure) =>
+      figure.millionths(tank.volume.millionths())
+    :test(_) => 0
+  }
+}
+
+fn Entry.words(self, tank: Tank) -> Text {
+  amount = written(@step.amount(tank))
+  match @step {
+    :dose(_, choice) => {
+      i = choice % tank.fertilizers.size
+      "dose {amount} {if tank.fertilizers[i].is_liquid { "mL" } else { "g" }} {fertilizer_names[i]}"
+    }
+    :percent_change(_, choice) => "change {amount}% {water_names[choice % tank.waters.size]}"
+    :liter_change(_, choice) => "change {amount} L {water_names[choice % tank.waters.size]}"
+    :top_up(_) => "top-up {amount} L"
+    :test(contents) => "test {tank.listed(contents, "mg/L")}"
+  }
+}
+
+fn Entry.line(self, tank: Tank) -> Text {
+  how_often = @routine.map(routine => {
+    " every {routine.days_apart} days until {@when.date_after(routine.last_day)}"
+  })
+
+  "{@when.text_after(0)}{how_often else ""} {@words(tank)}"
+}
+
+// Returns the entry's event, as the first table shows it.
+fn Entry.shown(self, tank: Tank) -> Text {
+  :test(contents) = @step else return @words(tank)
+  "test {contents.keys().map(nutrient => nutrient.symbol).join(", ")}"
+}
+
+// The model of which lines are mistakes
+
 // Each nutrient that has been read, fertilizer that has been dosed and water that has been used,
 // with the minute of each time.
 type Seen = Set<(Text, Int)>
@@ -187,54 +229,15 @@ fn without_mistakes(entries: [Entry], tank: Tank) -> List<Entry> {
   kept
 }
 
-// Returns the step's g, mL, % or L, in millionths.
-fn Step.amount(self, tank: Tank) -> Int {
-  match self {
-    :percent_change(figure, _) => figure.millionths(100 * million)
-    :dose(figure, _) | :liter_change(figure, _) | :top_up(figure) =>
-      figure.millionths(tank.volume.millionths())
-    :test(_) => 0
-  }
+// The test is a routine, lists no tracked nutrient, or has a reading that's a double.
+fn is_bad_test(entry: Entry, tank: Tank, edit seen: Seen) -> Bool {
+  :test(contents) = entry.step else return false
+  if entry.routine is not none { return true }
+  listed = contents.count((nutrient, _) => tank.start.has(nutrient))
+  listed == 0 or new_readings(contents, entry.when, tank, edit seen).size < listed
 }
 
-fn Entry.words(self, tank: Tank) -> Text {
-  amount = written(@step.amount(tank))
-  match @step {
-    :dose(_, choice) => {
-      i = choice % tank.fertilizers.size
-      "dose {amount} {if tank.fertilizers[i].is_liquid { "mL" } else { "g" }} {fertilizer_names[i]}"
-    }
-    :percent_change(_, choice) => "change {amount}% {water_names[choice % tank.waters.size]}"
-    :liter_change(_, choice) => "change {amount} L {water_names[choice % tank.waters.size]}"
-    :top_up(_) => "top-up {amount} L"
-    :test(contents) => "test {tank.listed(contents, "mg/L")}"
-  }
-}
-
-fn Entry.line(self, tank: Tank) -> Text {
-  how_often = @routine.map(routine => {
-    " every {routine.days_apart} days until {@when.date_after(routine.last_day)}"
-  })
-
-  "{@when.text_after(0)}{how_often else ""} {@words(tank)}"
-}
-
-// Returns the entry's event, as the first table shows it.
-fn Entry.shown(self, tank: Tank) -> Text {
-  :test(contents) = @step else return @words(tank)
-  "test {contents.keys().map(nutrient => nutrient.symbol).join(", ")}"
-}
-
-fn run_on(tank: Tank, lines: [Text]) -> CommandResult {
-  var outcome = CommandResult {}
-  scenarios.run(main.main, autostart: false, () => {
-    scenarios.write_file("tank", tank.file())
-    scenarios.write_file("log", lines.join("\n"))
-    outcome = run_command("tank log")
-  })
-
-  outcome
-}
+// The model of the levels
 
 fn content_of(contents: Contents, nutrient: Nutrient) -> F64 {
   if contents.get(nutrient) is some(figure) {
@@ -300,6 +303,97 @@ fn replay_order(entries: [Entry]) -> List<Turn> {
   order
 }
 
+// The model of what the tank uses
+
+const six_hours = 360.0
+
+fn share_that_stays(step: Step, tank: Tank) -> F64 {
+  whole = match step {
+    :percent_change(_, _) => 100 * million
+    :liter_change(_, _) => tank.volume.millionths()
+    else => return 1.0
+  }
+
+  F64(whole - step.amount(tank)) / F64(whole)
+}
+
+// One nutrient's mg in the tank, and the counted minutes since its last reading, which are none
+// until it has one.
+data Tally { mass: F64, minutes: F64? = none, total_used: F64 = 0.0, total_minutes: F64 = 0.0 }
+
+// A row of the second table. The label is its time, line and nutrient.
+data ReadingRow { label: Text, estimate: F64, reading: F64, used: F64, per_day: F64? }
+
+data Usage { rows: List<ReadingRow> = [], averages: List<(Nutrient, F64)> = [] }
+
+fn use_per_day(used: F64, minutes: F64) -> F64? {
+  if minutes >= six_hours { used * 1440.0 / minutes } else { none }
+}
+
+// Returns the reading's row, and starts counting again from it.
+fn Tally.read(edit self, label: Str, estimate: F64, reading: F64) -> ReadingRow {
+  used = estimate - reading
+  var per_day: F64? = none
+  if @minutes is some(minutes) {
+    per_day = use_per_day(used, minutes)
+    @total_used += used
+    @total_minutes += minutes
+  }
+
+  @minutes = 0.0
+  ReadingRow { label, estimate, reading, used, per_day }
+}
+
+fn usage_of(entries: [Entry], tank: Tank) -> Usage {
+  volume = to_float(tank.volume.millionths())
+  var tallies = Map.of(
+    tank.start.keys(),
+    nutrient => (nutrient, Tally { mass: content_of(tank.start, nutrient) * volume }),
+  )
+  var usage = Usage {}, minute = 0
+  for turn in replay_order(entries) {
+    step = entries[turn.index].step
+    waited = F64(turn.minute - minute)
+    minute = turn.minute
+    for _, edit tally in tallies {
+      tally.minutes =
+        tally.minutes.map(minutes => (minutes + waited) * share_that_stays(step, tank))
+    }
+
+    if step is :test(contents) {
+      for nutrient, _ in contents {
+        edit tally = tallies.get(nutrient) else panic("only tracked nutrients are read")
+        label = "{turn.timestamp} {turn.index + 1} {nutrient.symbol}"
+        usage.rows.push(tally.read(label, tally.mass / volume, content_of(contents, nutrient)))
+      }
+    }
+
+    for nutrient, edit tally in tallies {
+      tally.mass = mass_after(step, tally.mass, nutrient, tank)
+    }
+  }
+
+  for nutrient, tally in tallies {
+    average = use_per_day(tally.total_used, tally.total_minutes) else continue
+    usage.averages.push((nutrient, average))
+  }
+
+  usage
+}
+
+// Comparing the report with the model
+
+fn run_on(tank: Tank, lines: [Text]) -> CommandResult {
+  var outcome = CommandResult {}
+  scenarios.run(main.main, autostart: false, () => {
+    scenarios.write_file("tank", tank.file())
+    scenarios.write_file("log", lines.join("\n"))
+    outcome = run_command("tank log")
+  })
+
+  outcome
+}
+
 // The report rounds to three places, and the last digit here allows for the floats' own error.
 fn is_shown_as(cell: Str, level: F64) -> Bool {
   cell != "-0.000" and cell.to_float() is some(shown) and (shown - level).abs() <= 0.000501
@@ -313,7 +407,7 @@ test "the report matches the model" (tank: Tank, drawn: List<Entry>) with scenar
   lines = outcome.stdout.lines()
   expect lines[0].contains("({written(tank.volume.millionths())} L)")
   turns = replay_order(entries)
-  expect_usage(lines[4 + turns.size..], tank, entries)
+  expect_usage(lines[4 + turns.size..], usage_of(entries, tank))
 
   nutrients = tank.start.keys()
   expect lines[2].words().list()[3..] == nutrients.map(nutrient => nutrient.symbol)
@@ -343,84 +437,40 @@ fn expect_levels(row: Str, masses: [F64], volume: F64) {
   }
 }
 
-// One nutrient's mg in the tank, and the counted minutes since its last reading, which are none
-// until it has one.
-data Tally { mass: F64, minutes: F64? = none, total_used: F64 = 0.0, total_minutes: F64 = 0.0 }
-
-const six_hours = 360.0
-
-fn share_that_stays(step: Step, tank: Tank) -> F64 {
-  whole = match step {
-    :percent_change(_, _) => 100 * million
-    :liter_change(_, _) => tank.volume.millionths()
-    else => return 1.0
-  }
-
-  F64(whole - step.amount(tank)) / F64(whole)
-}
-
 // Checks all that follows the first table.
-fn expect_usage(lines: [Str], tank: Tank, entries: [Entry]) {
-  volume = to_float(tank.volume.millionths())
-  var tallies = Map.of(
-    tank.start.keys(),
-    nutrient => (nutrient, Tally { mass: content_of(tank.start, nutrient) * volume }),
-  )
-  var minute = 0, next = if entries.any(entry => entry.step is :test(_)) { 4 } else { 0 }
-  for turn in replay_order(entries) {
-    entry = entries[turn.index]
-    waited = F64(turn.minute - minute)
-    minute = turn.minute
-    for _, edit tally in tallies {
-      tally.minutes =
-        tally.minutes.map(minutes => (minutes + waited) * share_that_stays(entry.step, tank))
-    }
-
-    if entry.step is :test(contents) {
-      for nutrient, _ in contents {
-        cells = lines[next].words().list()
-        expect cells[..4].join(" ") == "{turn.timestamp} {turn.index + 1} {nutrient.symbol}"
-        edit tally = tallies.get(nutrient) else panic("only tracked nutrients are read")
-        tally.expect_reading(cells[4..], tally.mass / volume, content_of(contents, nutrient))
-        next += 1
-      }
-    }
-
-    for nutrient, edit tally in tallies {
-      tally.mass = mass_after(entry.step, tally.mass, nutrient, tank)
-    }
+fn expect_usage(lines: [Str], usage: Usage) {
+  // Before the rows come a title, with a blank line on each side, and the headings.
+  var next = if usage.rows.is_empty() { 0 } else { 4 }
+  for row in usage.rows {
+    expect_reading(lines[next], row)
+    next += 1
   }
 
-  if tallies.any((_, tally) => tally.total_minutes >= six_hours) { next += 1 }
-  for nutrient, tally in tallies {
-    if tally.total_minutes < six_hours { continue }
-    average =
-      lines[next].trim_prefix("{nutrient.symbol}: average use ").trim_suffix(" mg/L per day")
-    expect is_shown_as(average, tally.total_used * 1440.0 / tally.total_minutes)
+  // A blank line comes before the averages.
+  if not usage.averages.is_empty() { next += 1 }
+  for (nutrient, average) in usage.averages {
+    shown = lines[next].trim_prefix("{nutrient.symbol}: average use ").trim_suffix(" mg/L per day")
+    expect is_shown_as(shown, average)
     next += 1
   }
 
   expect lines.size == next
 }
 
-fn Tally.expect_reading(edit self, cells: [Str], estimate: F64, reading: F64) {
-  used = estimate - reading
-  expect cells.size == 4
-  expect is_shown_as(cells[0], estimate) and is_shown_as(cells[1], reading)
-  expect is_shown_as(cells[2], used)
-  if @minutes is some(minutes) and minutes >= six_hours {
-    expect is_shown_as(cells[3], used * 1440.0 / minutes)
+fn expect_reading(line: Str, row: ReadingRow) {
+  cells = line.words().list()
+  expect cells.size == 8
+  expect cells[..4].join(" ") == row.label
+  expect is_shown_as(cells[4], row.estimate) and is_shown_as(cells[5], row.reading)
+  expect is_shown_as(cells[6], row.used)
+  if row.per_day is some(per_day) {
+    expect is_shown_as(cells[7], per_day)
   } else {
-    expect cells[3] == "-"
+    expect cells[7] == "-"
   }
-
-  if @minutes is some(minutes) {
-    @total_used += used
-    @total_minutes += minutes
-  }
-
-  @minutes = 0.0
 }
+
+// Comparing the reported mistakes with the model
 
 type Slip =
   | unknown_fertilizer
@@ -448,14 +498,6 @@ fn Slip.line(self, tank: Tank) -> Text {
     :mistyped_year => "2027-01-01 00:00 every 7 days until 2072-02-01 top-up"
     :unknown_every_day => "2027-01-01 00:00 every 1 day until 2027-02-01 dose 1 {unit} KN03"
   }
-}
-
-// The test is a routine, lists no tracked nutrient, or has a reading that's a double.
-fn is_bad_test(entry: Entry, tank: Tank, edit seen: Seen) -> Bool {
-  :test(contents) = entry.step else return false
-  if entry.routine is not none { return true }
-  listed = contents.count((nutrient, _) => tank.start.has(nutrient))
-  listed == 0 or new_readings(contents, entry.when, tank, edit seen).size < listed
 }
 
 type AnyLine = good(Entry) | bad(Slip) | blank | comment
