@@ -53,9 +53,7 @@ pub fn expand(take entries: List<Entry>) -> List<Event> {
     // Each line so far has had all of its times, once each.
     invariant are_times_of(given[..at], events) and replay.is_as_written(events)
 
-    spec before = events
     add_events(edit events, entry)
-    proof times_join(given, at, before, events)
   }
 
   events

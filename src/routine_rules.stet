@@ -64,13 +64,6 @@ spec fn is_added(entry: Entry, before: [Event], after: [Event]) -> Bool {
     and every i in before.size..after.size { is_time_of(entry, after[i]) }
 }
 
-proof fn times_join(entries: [Entry], at: Int, before: [Event], after: [Event]) {
-  require 0 <= at < entries.size, is_in_line_order(entries), is_added(entries[at], before, after)
-  require are_times_of(entries[..at], before), replay.is_as_written(before)
-  claim are_times_of(entries[..at + 1], after)
-  claim replay.is_as_written(after)
-}
-
 // In the calendar's terms, an entry is due at its own time of day, on each Nth day from its own
 // date up to and including DATE. So there's never a dose before the line begins or after it ends.
 pub proof fn is_due_on_its_days(
