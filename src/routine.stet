@@ -26,7 +26,15 @@ pub fn Entry.timestamps(self) -> List<Moment> {
   claim are_timestamps_of(self, result)
 
   routine = @routine else return [@event.time]
-  times = List.filled_by(routine.times(), n => @event.time + 24h * (n * routine.days_apart))
+  var times = List.filled(routine.times(), @event.time)
+  for n in 1..times.size {
+    invariant every i in 0..n {
+      times[i].micros() == @event.time.micros() + i * routine.days_apart * day_micros
+    }
+
+    times[n] = times[n - 1] + 24h * routine.days_apart
+  }
+
   prove every when: Moment {
     if is_due(self, when) { times.has(when) }
   } by {
@@ -70,5 +78,10 @@ fn add_events(edit events: List<Event>, take entry: Entry) {
     return
   }
 
-  for when in entry.timestamps() { events.push(Event { ..entry.event, time: when }) }
+  timestamps = entry.timestamps()
+  var event = take entry.event
+  for when in timestamps {
+    event.time = when
+    events.push(event)
+  }
 }
